@@ -4,9 +4,11 @@
 import cli
 import io
 import screen_io { ScreenIo }
+import system
 import terminal
 import extra/term_ui as ui
 import ./app { App }
+import ./assembler { assemble }
 import ./view
 
 // Debugs a stack machine's program, forward and backward.
@@ -34,7 +36,12 @@ fn main() -> u8 {
   options = cli.read<Options>("backstep") catch e { return cli.report(e) }
   path = options.file.path()
   source = io.read_text(path) catch e { return io.report(1, "backstep: {e}") }
-  var app = App.new(path.display(), source)
+  program = assemble(source) catch e {
+    message = "{path.display()}:{e.line + 1}: {e.message}"
+    return io.report(1, "backstep: {system.unquoted_line(message)}")
+  }
+
+  var app = App.new(path.display(), program)
   ending = run_on_screen(edit app) catch e {
     return io.report(1, "backstep: can't use the terminal: {e}")
   }

@@ -47,3 +47,8 @@ test "it says so if the file is missing" {
   Fs.files.clear()
   expect main() == 1 and Log.lines.any(line => line.contains("no such file"))
 }
+
+test "a mistake in the program is reported with its line" {
+  Fs.files["sum.stack"] = copy "func main\n  plus\nend".bytes
+  expect main() == 1 and Log.lines == ["backstep: sum.stack:2: there's no instruction `plus`"]
+}

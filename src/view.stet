@@ -5,7 +5,12 @@ import ./app { App }
 // This runs again after every key or timer, so change the state only inside a handler.
 pub fn show(edit app: App) {
   ui.panel(app.title, () => {
-    app.cursor = ui.list("code", app.source.size, app.cursor, line => ui.label(app.source[line]))
+    app.cursor = ui.list(
+      "code",
+      app.program.source.size,
+      app.cursor,
+      line => ui.label(app.program.source[line]),
+    )
   })
 
   if ui.is_pressed(:char('q'), help: "quit") { ui.quit() }
