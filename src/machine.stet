@@ -1,0 +1,202 @@
+// The stack machine. It has no input, so its state depends only on the program and on how many
+// steps it has taken. Going back in time relies on that.
+import ./arithmetic
+import ./program { Array, Op, Place, Program }
+
+pub const max_stack = 1024
+pub const max_frames = 256
+pub const max_output = 10_000
+
+// One execution of an instruction. `step` is how many steps had been taken before it.
+pub data Execution { step: Size, address: Size }
+
+pub type Origin = made(Execution) | declared(cell: Size)
+
+// A value keeps its origin wherever it's copied.
+pub data Value { number: Int, origin: Origin }
+
+pub data Frame {
+  function: Size,
+  // It's none for the frame that the program starts in.
+  call: Execution?,
+  // How many values on the stack belong to the callers, and so can't be touched.
+  floor: Size,
+  locals: List<Value?>,
+}
+
+// A line of output. Its text is in the instruction that printed it.
+pub data Line { printed: Execution, value: Value? }
+
+pub type Fault =
+  | too_few_values(needed: Size, found: Int)
+  | no_value_yet(slot: Size)
+  | bad_index(Array, index: Int)
+  | arithmetic(arithmetic.Problem)
+  | stack_full
+  | too_many_calls
+  | out_of_paper
+
+// Why the machine can't take another step.
+pub type Halt = finished | fault(Fault)
+
+pub type Machine {
+  pub readonly steps: Size = 0,
+  // The instruction that runs next.
+  pub readonly address: Size,
+  pub readonly stack: List<Value> = [],
+  pub readonly frames: List<Frame>,
+  pub readonly cells: List<Value>,
+  pub readonly output: List<Line> = [],
+}
+
+pub fn Machine.new(program: Program) -> Machine {
+  main = program.functions[program.main]
+  locals = List<Value?>.filled(main.locals.size, none)
+  Machine {
+    address: main.entry,
+    frames: [Frame { function: program.main, call: none, floor: 0, locals }],
+    cells: List.filled_by(program.cells.size, cell => {
+      Value { number: program.cells[cell].initial, origin: :declared(cell) }
+    }),
+  }
+}
+
+// The frame of the function that's running.
+pub fn Machine.frame(self) -> read Frame { @frames[@frames.size - 1] }
+
+// Runs one instruction, or fails with a Halt.
+pub fn Machine.step(edit self, program: Program) {
+  // A fault halts before the instruction changes anything.
+  claim if fails { self == old self }
+  claim if succeeds { @steps == old @steps + 1 }
+
+  here = Execution { step: @steps, address: @address }
+  var next = @address + 1
+  match program.code[@address].op {
+    :push(number) => @push(Value { number, origin: :made(here) })
+    :pop => _ = @pop()
+    :dup => @push(@peek(0))
+    :over => @push(@peek(1))
+    :swap => {
+      @need(2)
+      @stack.swap(@stack.size - 1, @stack.size - 2)
+    }
+    :compute(operator) => {
+      (a, b) = (@peek(1).number, @peek(0).number)
+      number = arithmetic.compute(operator, a, b) catch problem {
+        fail Halt.fault(:arithmetic(problem))
+      }
+
+      @replace_top(2, Value { number, origin: :made(here) })
+    }
+    :load(place) => @load(place)
+    :store(place) => @store(place)
+    :jump(target) => next = target
+    :jump_if_zero(target) => if @pop().number == 0 { next = target }
+    :jump_unless_zero(target) => if @pop().number != 0 { next = target }
+    :call(function) => {
+      @enter(program, function, here)
+      next = program.functions[function].entry
+    }
+    :ret => {
+      // The first frame stays, so that its locals can be examined at the end.
+      call = @frame().call else fail Halt.finished
+      _ = @frames.pop()
+      next = call.address + 1
+    }
+    :halt => fail Halt.finished
+    :print(_) => {
+      @print(Line { printed: here, value: @peek(0) })
+      _ = @pop()
+    }
+    :say(_) => @print(Line { printed: here, value: none })
+  }
+
+  @address = next
+  @steps += 1
+}
+
+// Returns why the next step can't be taken, or none if it can.
+pub fn Machine.halt(self, program: Program) -> Halt? {
+  var trial = copy self
+  trial.step(program) catch halt { return halt }
+  none
+}
+
+fn Machine.need(self, count: Size) {
+  found = @stack.size - @frame().floor
+  if found < count { fail Halt.fault(:too_few_values(count, found)) }
+}
+
+// Returns the value that has `depth` others above it.
+fn Machine.peek(self, depth: Size) -> Value {
+  @need(depth + 1)
+  @stack[@stack.size - 1 - depth]
+}
+
+fn Machine.pop(edit self) -> Value {
+  top = @peek(0)
+  @stack.truncate(@stack.size - 1)
+  top
+}
+
+fn Machine.push(edit self, value: Value) {
+  if @stack.size >= max_stack { fail Halt.fault(:stack_full) }
+  @stack.push(value)
+}
+
+fn Machine.replace_top(edit self, count: Size, value: Value) {
+  @stack.truncate(@stack.size - count)
+  @stack.push(value)
+}
+
+fn element(array: Array, index: Int) -> Size {
+  if not (0 <= index < array.size) { fail Halt.fault(:bad_index(array, index)) }
+  array.first_cell + index
+}
+
+fn Machine.load(edit self, place: Place) {
+  match place {
+    :local(slot) => @push(@frame().locals[slot] else fail Halt.fault(:no_value_yet(slot)))
+    :cell(cell) => @push(@cells[cell])
+    :element(array) => @replace_top(1, @cells[element(array, @peek(0).number)])
+  }
+}
+
+fn Machine.store(edit self, place: Place) {
+  match place {
+    :local(slot) => {
+      value = @pop()
+      @frames[@frames.size - 1].locals[slot] = value
+    }
+    :cell(cell) => {
+      value = @pop()
+      @cells[cell] = value
+    }
+    :element(array) => {
+      cell = element(array, @peek(1).number)
+      @cells[cell] = @peek(0)
+      @stack.truncate(@stack.size - 2)
+    }
+  }
+}
+
+// Moves the arguments from the stack to a new frame.
+fn Machine.enter(edit self, program: Program, function: Size, call: Execution) {
+  callee = program.functions[function]
+  @need(callee.parameter_count)
+  if @frames.size >= max_frames { fail Halt.fault(:too_many_calls) }
+
+  floor = @stack.size - callee.parameter_count
+  locals = List<Value?>.filled_by(callee.locals.size, slot => {
+    if slot < callee.parameter_count { @stack[floor + slot] } else { none }
+  })
+
+  @stack.truncate(floor)
+  @frames.push(Frame { function, call, floor, locals })
+}
+
+fn Machine.print(edit self, line: Line) {
+  if @output.size >= max_output { fail Halt.fault(:out_of_paper) }
+  @output.push(line)
+}
