@@ -1,7 +1,5 @@
 import ./assembler { assemble }
-
-const average: Str = embed "../examples/average.stack"
-const factorial: Str = embed "../examples/factorial.stack"
+import ./samples { average, factorial }
 
 // Runs a program until it halts, and checks that the halt changed nothing.
 fn run(source: Str) -> (Machine, Halt) {

@@ -1,0 +1,58 @@
+// Programs for the tests, and a plain recording of a run to compare the debugger with.
+import ./assembler { assemble }
+import ./machine { Machine }
+import ./program { Operator, Program }
+
+pub const average: Str = embed "../examples/average.stack"
+pub const factorial: Str = embed "../examples/factorial.stack"
+pub const endless = "cell n\nfunc main\nagain: load n\n push 1\n add\n store n\n jump again\nend"
+
+pub type Small = Int where 0 <= it <= 2
+
+// Most pieces push what they need, so that a generated program runs for a while before it faults.
+pub type Piece =
+  | count(cell: Small)
+  | set(cell: Small, Small)
+  | copy_cell(from: Small, to: Small)
+  | push(Small)
+  | compute(Operator, cell: Small)
+  | shuffle
+  | keep_local(cell: Small)
+  | print(cell: Small)
+  | call(cell: Small)
+  | skip_if_zero(cell: Small)
+  | pop
+
+fn piece_text(at: Int, piece: Piece) -> Text {
+  match piece {
+    :count(cell) => "push {cell}, push {cell}, load a[], load c, add, store a[]"
+    :set(cell, number) => "push {cell}, push {number}, store a[]"
+    :copy_cell(from, to) => "push {to}, push {from}, load a[], store a[]"
+    :push(number) => "push {number}"
+    :compute(operator, cell) => "load x, push {cell}, load a[], {operator.name}, store c"
+    :shuffle => "load c, load x, over, swap, store c, store x"
+    :keep_local(cell) => "push {cell}, load a[], store x"
+    :print(cell) => "push {cell}, load a[], print, say \"done\""
+    :call(cell) => "push {cell}, call down, store x"
+    :skip_if_zero(cell) => "push {cell}, load a[], jz on{at}, push 0, store c, on{at}:"
+    :pop => "pop"
+  }
+}
+
+// The pieces repeat for ever, unless one faults. Cells 0 to 2 are `a`, and cell 3 is `c`.
+pub fn generated(pieces: [Piece]) -> Program {
+  var text = "array a[3] = 1 2 3, cell c = 1, func main, local x, push 5, store x, again:"
+  for at, piece in pieces.first_items(12) { text.add(", {piece_text(at, piece)}") }
+  text.add(", jump again, end, func down x, load x, dup, jz out, push 1, sub, call down, out: end")
+  assemble(text.replace(",", "\n")) catch e { panic("{e.message}") }
+}
+
+// Returns every state of the machine from the start, until it halts or has taken `steps`.
+pub fn film(program: Program, steps: Int) -> List<Machine> {
+  var machine = Machine.new(program), states = List<Machine>()
+  loop {
+    states.push(machine)
+    if states.size > steps { return states }
+    machine.step(program) catch _ { return states }
+  }
+}

@@ -1,0 +1,62 @@
+// Moves a machine through time. To go back, it restores a checkpoint and replays the steps after
+// that. Checkpoints thin out with age, so a run of n steps keeps only about log n of them.
+import ./machine { Machine }
+import ./program { Program }
+
+// The steps between two recent checkpoints. Stepping back replays fewer than this.
+pub type Spacing = Int where 1 <= it <= 1 << 20
+
+// A checkpoint is dropped once it's this many times older than the gap that it would leave.
+const checkpoint_life = 16
+
+pub type Timeline {
+  pub readonly program: Frozen<Program>,
+  pub readonly now: Machine,
+  pub readonly spacing: Spacing,
+  // Earlier states, the oldest first. They only save time, and any of them can be dropped.
+  checkpoints: List<Frozen<Machine>> = [],
+}
+
+pub fn Timeline.new(take program: Program, spacing: Spacing = 4096) -> Timeline {
+  now = Machine.new(program)
+  Timeline { program: Frozen.of(program), now, spacing }
+}
+
+// Returns false, and changes nothing, if the program has finished or would fault.
+pub fn Timeline.step_forward(edit self) -> Bool {
+  @now.step(@program.value) catch _ { return false }
+  if @now.steps % @spacing == 0 {
+    @checkpoints.retain(
+      old_state => is_worth_keeping(old_state.steps / @spacing, @now.steps / @spacing)
+    )
+    @checkpoints.push(Frozen.of(@now))
+  }
+
+  true
+}
+
+// Both are counted in spacings. Like the marks on a ruler, a rounder number is seen from further
+// away.
+fn is_worth_keeping(mark: Int, now: Int) -> Bool { (now - mark) / checkpoint_life < (mark & -mark) }
+
+pub fn Timeline.go_back_to(edit self, step: Size) {
+  require step <= @now.steps
+
+  @checkpoints.retain(checkpoint => checkpoint.steps <= step)
+  @now = if @checkpoints.last() is some(latest) {
+    latest.value
+  } else {
+    Machine.new(@program.value)
+  }
+
+  while @now.steps < step {
+    if not @step_forward() { panic("a step that ran before has to run again") }
+  }
+}
+
+// Returns false at the start.
+pub fn Timeline.step_back(edit self) -> Bool {
+  if @now.steps == 0 { return false }
+  @go_back_to(@now.steps - 1)
+  true
+}
