@@ -70,3 +70,6 @@ pub fn Program.place(self, function: Size, name: Str) -> Place? {
 
   @globals.get(name)
 }
+
+// The line of an instruction as the user counts it, from 1.
+pub fn Program.line_number(self, address: Size) -> Int { @code[address].line + 1 }

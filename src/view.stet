@@ -1,18 +1,95 @@
 // What the screen shows, and what each key does.
 import extra/term_ui as ui
+import extra/tui { Run, Style }
 import ./app { App }
+import ./code_view
+import ./panes { Pane, Row }
+import ./wording
+
+const muted = Style { dim: true }
 
 // This runs again after every key or timer, so change the state only inside a handler.
 pub fn show(edit app: App) {
-  ui.panel(app.title, () => {
-    app.cursor = ui.list(
-      "code",
-      app.program.source.size,
-      app.cursor,
-      line => ui.label(app.program.source[line]),
-    )
+  ui.intercept_keys(_ => {
+    app.notice.clear()
+    false
   })
 
-  if ui.is_pressed(:char('q'), help: "quit") { ui.quit() }
-  ui.key_help()
+  header(app)
+  ui.row(height: :fill, () => {
+    code_view.show(edit app)
+    ui.column(width: :weighted(6), () => {
+      for pair in [[Pane.stack, Pane.frames], [Pane.memory, Pane.output]] {
+        ui.row(height: :fill, () => for pane in pair { value_pane(edit app, pane) })
+      }
+    })
+  })
+
+  status_line(app)
+  ui.label(app.notice, style: Style { color: :yellow })
+  ui.label("←→ step  q quit", style: muted)
+  shortcuts(edit app)
+}
+
+fn shortcuts(edit app: App) {
+  if ui.is_pressed(:right) { app.step_forward() }
+  if ui.is_pressed(:left) { app.step_back() }
+  if ui.is_pressed(:char('q')) { ui.quit() }
+}
+
+fn header(app: App) {
+  ui.row(gap: 2, () => {
+    ui.label(app.title, style: Style { bold: true }, width: :weighted(5))
+    ui.row(width: :weighted(6), gap: 1, () => {
+      time_bar(app.now().steps, app.furthest)
+      ui.label("step {app.now().steps.with_commas()} of {app.furthest.with_commas()} seen")
+    })
+  })
+}
+
+fn time_bar(step: Size, furthest: Size) {
+  ui.canvas(height: :fixed(1), (edit frame) => {
+    last = max(frame.columns - 1, 0)
+    past = if furthest == 0 {
+      0
+    } else {
+      last.mul_div(step, furthest, :half_even) else panic("step <= furthest")
+    }
+
+    frame.put(0, 0, "─".repeat(frame.columns), muted)
+    frame.put(0, 0, "{"━".repeat(past)}◆", Style { color: :cyan })
+  })
+}
+
+fn value_pane(edit app: App, pane: Pane) {
+  ui.panel(pane.title, width: :fill, height: :fill, () => {
+    count = panes.row_count(pane, app.now())
+    if count == 0 { ui.label(pane.when_empty, style: muted) }
+    app.selected[Int(pane)] = ui.list(pane.name, count, app.selected[Int(pane)], index => {
+      value_row(pane, app.row(pane, index))
+    })
+  })
+}
+
+fn value_row(pane: Pane, row: Row) {
+  number = if row.number is some(shown) { "{shown}" } else { "" }
+  if pane is :output { return ui.label("{row.label} {number}".trim()) }
+  ui.row(gap: if number.is_empty() { 0 } else { 1 }, style: Style { dim: row.is_suspended }, () => {
+    ui.label(row.label, width: :fill)
+    ui.label(number)
+  })
+}
+
+// This depends only on the moment, and not on how the user came to it.
+fn status_line(app: App) {
+  (text, color) = match app.now().halt(app.program()) {
+    some(:finished) => ("The program has finished.", tui.Color.green)
+    some(:fault(reason)) => (
+      "Fault on line {app.current_line() + 1}: {wording.fault(reason, app.program(), app.now())}.",
+      tui.Color.red,
+    )
+    none => ("Next: {wording.next_step(app.program(), app.now())}.", tui.Color.usual)
+  }
+
+  ui.label(text, style: Style { color, bold: true })
 }

@@ -1,0 +1,58 @@
+// Says in words what the machine is about to do.
+import ./machine { Fault, Machine, max_frames, max_output, max_stack }
+import ./program { Place, Program }
+
+pub fn fault(reason: Fault, program: Program, machine: Machine) -> Text {
+  function = program.functions[machine.frame().function]
+  match reason {
+    :too_few_values(needed, found) =>
+      "it needs {needed.with_noun("value")}, and {function.name} has {found} on the stack"
+    :no_value_yet(slot) => "nothing has been stored in {function.locals[slot]} yet"
+    :bad_index(array, index) =>
+      "there's no {array.name}[{index}], as the indexes are 0 to {array.size - 1}"
+    :arithmetic(:division_by_zero) => "it would divide by zero"
+    :arithmetic(:overflow) => "the answer wouldn't fit in 64 bits"
+    :stack_full => "the stack is full, with {max_stack.with_commas()} values"
+    :too_many_calls => "there are already {max_frames} frames"
+    :out_of_paper => "the output is full, with {max_output.with_commas()} lines"
+  }
+}
+
+// Describes the next step, which has to be one that can be taken.
+pub fn next_step(program: Program, machine: Machine) -> Text {
+  match program.code[machine.address].op {
+    :push(number) => "push {number}"
+    :pop => "throw {operand(machine, 0)} away"
+    :dup => "copy {operand(machine, 0)}"
+    :over => "copy {operand(machine, 1)}"
+    :swap => "swap {operand(machine, 1)} and {operand(machine, 0)}"
+    :compute(operator) => "work out {operand(machine, 1)} {operator.symbol} {operand(machine, 0)}"
+    :load(place) => "load {place_name(place, 0, program, machine)}"
+    :store(place) => "store {operand(machine, 0)} in {place_name(place, 1, program, machine)}"
+    :jump(target) => "jump to line {program.line_number(target)}"
+    :jump_if_zero(target) => branch(operand(machine, 0) == 0, target, program, machine)
+    :jump_unless_zero(target) => branch(operand(machine, 0) != 0, target, program, machine)
+    :call(function) => "call {program.functions[function].name}"
+    :ret => "return from {program.functions[machine.frame().function].name}"
+    :halt => "halt"
+    :print(_) => "print {operand(machine, 0)}"
+    :say(_) => "print a line of text"
+  }
+}
+
+fn operand(machine: Machine, depth: Size) -> Int {
+  machine.stack[machine.stack.size - 1 - depth].number
+}
+
+fn place_name(place: Place, index_depth: Size, program: Program, machine: Machine) -> Text {
+  match place {
+    :local(slot) => program.functions[machine.frame().function].locals[slot]
+    :cell(cell) => program.cells[cell].name
+    :element(array) => "{array.name}[{operand(machine, index_depth)}]"
+  }
+}
+
+fn branch(is_taken: Bool, target: Size, program: Program, machine: Machine) -> Text {
+  outcome = if is_taken { "jump to line {program.line_number(target)}" } else { "don't jump" }
+  "{outcome}, as the top is {operand(machine, 0)}"
+}
