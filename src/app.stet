@@ -4,6 +4,10 @@ import ./machine { Machine }
 import ./panes { Pane, Row }
 import ./program { Program }
 import ./timeline { Timeline }
+import ./wording
+
+// Where the user was before a jump to an origin.
+type Bookmark { timeline: Frozen<Timeline>, pane: Pane, row: Size }
 
 pub type App {
   pub readonly title: Text,
@@ -15,8 +19,9 @@ pub type App {
   pub first_line: Size = 0,
   // The row that's selected in each Pane.
   pub selected: [Size; 4] = [0; 4],
-  // The reply to the last key, if it couldn't do what was asked.
+  // The reply to the last key.
   pub notice: Text = "",
+  trail: List<Bookmark> = [],
 }
 
 pub fn App.new(title: Str, take program: Program) -> App {
@@ -45,6 +50,52 @@ pub fn App.step_forward(edit self) {
 pub fn App.step_back(edit self) {
   if not @timeline.step_back() { @notice = "This is the start of the program." }
   @follow()
+}
+
+// It's none if the pane is empty.
+pub fn App.selected_row(self, pane: Pane) -> Row? {
+  index = @selected[Int(pane)]
+  if index < panes.row_count(pane, @now()) { @row(pane, index) } else { none }
+}
+
+// Goes back to just before the selected value was made, when its operands are still on the stack.
+// Returns false if there's nowhere to go.
+pub fn App.jump_to_origin(edit self, pane: Pane) -> Bool {
+  row = @selected_row(pane) else return false
+  origin = row.origin else {
+    @notice = "No instruction made that."
+    return false
+  }
+
+  @trail.push(Bookmark { timeline: Frozen.of(@timeline), pane, row: @selected[Int(pane)] })
+  match origin {
+    :made(execution) => {
+      @timeline.go_back_to(execution.step)
+      @follow()
+      @notice = "This instruction makes {wording.subject(row)}. Press u to return."
+    }
+    :declared(cell) => {
+      @timeline.go_back_to(0)
+      @follow()
+      @cursor = @program().cells[cell].line
+      @notice = "Line {@cursor + 1} declares {wording.subject(row)}. Press u to return."
+    }
+  }
+
+  true
+}
+
+// Undoes the latest jump to an origin, and returns the pane that it was made from.
+pub fn App.return_from_origin(edit self) -> Pane? {
+  bookmark = @trail.pop() else {
+    @notice = "There's no jump to return from."
+    return none
+  }
+
+  @timeline = bookmark.timeline.value
+  @follow()
+  @selected[Int(bookmark.pane)] = bookmark.row
+  bookmark.pane
 }
 
 // Brings the newest of everything into view, after a move in time.

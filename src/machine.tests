@@ -95,3 +95,27 @@ test "the examples do what their comments say" {
   expect halt == :fault(:arithmetic(:overflow)) and machine.output.size == 21
   expect machine.output[20].value?.number == 2_432_902_008_176_640_000
 }
+
+test "every value was first on top of the stack just after the step that it names" (
+  pieces: List<samples.Piece>,
+) {
+  built = samples.generated(pieces)
+  states = samples.film(built, 200)
+  for state in states {
+    values = state.stack
+      + state.cells
+      + state.output.filter_map(line => line.value)
+      + state.frames.flat_map(frame => frame.locals.filter_map(local => local))
+    for value in values {
+      match value.origin {
+        :declared(cell) => expect built.cells[cell].initial == value.number
+        :made(execution) => {
+          expect execution.step < state.steps
+            and states[execution.step].address == execution.address
+          expect built.code[execution.address].op is :push(_) | :compute(_)
+          expect states[execution.step + 1].stack.last() == value
+        }
+      }
+    }
+  }
+}

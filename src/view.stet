@@ -26,14 +26,19 @@ pub fn show(edit app: App) {
   })
 
   status_line(app)
-  ui.label(app.notice, style: Style { color: :yellow })
-  ui.label("←→ step  q quit", style: muted)
+  detail_line(app)
+  ui.label("←→ step  Tab pane  Enter origin  u return  q quit", style: muted)
   shortcuts(edit app)
 }
 
 fn shortcuts(edit app: App) {
   if ui.is_pressed(:right) { app.step_forward() }
   if ui.is_pressed(:left) { app.step_back() }
+  if ui.is_pressed(:char('u')) and app.return_from_origin() is some(pane) { ui.focus(pane.name) }
+  if ui.is_pressed(:enter) {
+    app.notice = "Select a value first: Tab moves to the next pane."
+  }
+
   if ui.is_pressed(:char('q')) { ui.quit() }
 }
 
@@ -68,6 +73,9 @@ fn value_pane(edit app: App, pane: Pane) {
     app.selected[Int(pane)] = ui.list(pane.name, count, app.selected[Int(pane)], index => {
       value_row(pane, app.row(pane, index))
     })
+
+    // The operands are on the stack, and one of them is likely to be traced next.
+    if ui.is_pressed(:enter) and app.jump_to_origin(pane) { ui.focus(Pane.stack.name) }
   })
 }
 
@@ -92,4 +100,17 @@ fn status_line(app: App) {
   }
 
   ui.label(text, style: Style { color, bold: true })
+}
+
+fn detail_line(app: App) {
+  if not app.notice.is_empty() { return ui.label(app.notice, style: Style { color: :yellow }) }
+  for pane in Pane.all {
+    if ui.has_focus(pane.name)
+        and app.selected_row(pane) is some(row)
+        and wording.origin(row, app.program()) is some(text) {
+      return ui.label("{text} Enter goes there.", style: Style { color: :cyan })
+    }
+  }
+
+  ui.label("")
 }

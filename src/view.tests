@@ -66,3 +66,44 @@ test "the cursor moves through the code, and a step brings it back" {
   expect shows(screen.press(down.repeat(50)), "jnz again") and screen.app.cursor == 37
   expect shows(screen.press(up + right), "9▶ call add_up") and screen.app.cursor == 8
 }
+
+test "a wrong answer is traced back through its operands, and u retraces the way" {
+  var screen = open(average)
+  expect shows(screen.press(right.repeat(80) + "\t"), "62 was made on line 12, at step 67.")
+  at_division = screen.press("\r")
+  expect shows(at_division, "12▶ div") and shows(at_division, "Next: work out 311 / 5.")
+  at_sum = screen.press(down + "\r")
+  expect shows(at_sum, "26▶ add") and shows(at_sum, "Next: work out 247 + 64.")
+  at_start = screen.press("\r")
+  expect shows(at_start, "Line 4 declares 64.")
+    and shows(at_start, "step 0 of")
+    and screen.app.cursor == 3
+
+  expect shows(screen.press("u"), "26▶ add")
+  expect shows(screen.press("u"), "311 was made on line 26")
+  expect shows(screen.press("u"), "The program has finished.")
+  expect shows(screen.press("u"), "There's no jump to return from.")
+}
+
+test "a frame, a local, a cell and a line of output each lead to what made them" {
+  (keys, expected) = each(
+    ("\t\t", "14▶ call factorial"),
+    ("\t\t" + down, "11▶ add"),
+    ("\t\t\t", "11▶ add"),
+    ("\t\t\t\t", "30▶ mul"),
+    ("\t\t\t\t" + up, "7▶ say"),
+  )
+  var screen = open(factorial)
+  expect shows(screen.press(right.repeat(30) + keys + "\r"), expected)
+}
+
+test "Enter stays put where nothing was made" {
+  var screen = open(average)
+  expect shows(screen.press("\r"), "Select a value first")
+  expect shows(screen.press("\t\r"), "step 0 of")
+  expect shows(
+    screen.press(right.repeat(2) + "\t" + down.repeat(2) + "\r"),
+    "No instruction made that.",
+  )
+  expect screen.app.now().steps == 2
+}

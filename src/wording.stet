@@ -1,5 +1,6 @@
-// Says in words what the machine is about to do.
+// Says in words what the machine is about to do, and where its values came from.
 import ./machine { Fault, Machine, max_frames, max_output, max_stack }
+import ./panes { Row }
 import ./program { Place, Program }
 
 pub fn fault(reason: Fault, program: Program, machine: Machine) -> Text {
@@ -55,4 +56,15 @@ fn place_name(place: Place, index_depth: Size, program: Program, machine: Machin
 fn branch(is_taken: Bool, target: Size, program: Program, machine: Machine) -> Text {
   outcome = if is_taken { "jump to line {program.line_number(target)}" } else { "don't jump" }
   "{outcome}, as the top is {operand(machine, 0)}"
+}
+
+pub fn subject(row: Row) -> Text {
+  if row.number is some(number) { "{number}" } else { "“{row.label}”" }
+}
+
+pub fn origin(row: Row, program: Program) -> Text? {
+  match try row.origin {
+    :made(execution) => "{subject(row)} was made on line {program.line_number(execution.address)}, at step {execution.step.with_commas()}."
+    :declared(cell) => "{subject(row)} was declared on line {program.cells[cell].line + 1}."
+  }
 }
