@@ -3,8 +3,15 @@
 import ./machine { Machine }
 import ./panes { Pane, Row }
 import ./program { Program }
+import ./stops { Stops }
 import ./timeline { Timeline }
 import ./wording
+
+// A run takes this many steps between two looks at the keyboard, which is a few milliseconds.
+const slice_steps = 200_000
+
+// `to_end` passes every stop.
+pub type Run = forward | backward | to_end
 
 // Where the user was before a jump to an origin.
 type Bookmark { timeline: Frozen<Timeline>, pane: Pane, row: Size }
@@ -12,6 +19,8 @@ type Bookmark { timeline: Frozen<Timeline>, pane: Pane, row: Size }
 pub type App {
   pub readonly title: Text,
   pub readonly timeline: Timeline,
+  pub readonly stops: Stops = Stops {},
+  pub readonly run: Run? = none,
   // The furthest step that has been reached.
   pub readonly furthest: Size = 0,
   // The line that's selected in the code, and the first that's in view.
@@ -50,6 +59,49 @@ pub fn App.step_forward(edit self) {
 pub fn App.step_back(edit self) {
   if not @timeline.step_back() { @notice = "This is the start of the program." }
   @follow()
+}
+
+pub fn App.go_to_start(edit self) {
+  @timeline.go_back_to(0)
+  @follow()
+}
+
+pub fn App.start_run(edit self, run: Run) {
+  @run = run
+  @continue_run()
+}
+
+pub fn App.continue_run(edit self) {
+  run = @run else return
+  outcome = match run {
+    :forward => @timeline.run_forward(@stops, slice_steps)
+    :backward => @timeline.run_backward(@stops, slice_steps)
+    :to_end => @timeline.run_forward(Stops {}, slice_steps)
+  }
+
+  if outcome is not :unfinished { @run = none }
+  if outcome is :at_edge and run is :backward { @notice = "This is the start of the program." }
+  @follow()
+}
+
+pub fn App.pause(edit self) {
+  @run = none
+  @notice = "Paused."
+}
+
+pub fn App.toggle_breakpoint(edit self) {
+  @stops.toggle_breakpoint(@select_instruction() else return)
+}
+
+// Moves the cursor down to an instruction if it isn't on one, and returns its address.
+fn App.select_instruction(edit self) -> Size? {
+  address = @program().address_from(@cursor) else {
+    @notice = "There's no instruction on this line or below it."
+    return none
+  }
+
+  @cursor = @program().code[address].line
+  address
 }
 
 // It's none if the pane is empty.

@@ -65,6 +65,10 @@ fn draw(edit frame: Frame, app: App, has_focus: Bool) {
       underline: is_selected and not has_focus,
     }
 
+    if app.stops.breakpoints.any(address => app.program().code[address].line == line) {
+      frame.put(0, row, "●", Style { color: :red })
+    }
+
     frame.put(1, row, "{line + 1}".pad_start(digits), number_style)
     if is_current { frame.put(digits + 1, row, "▶", style) }
     room = max(frame.columns - digits - 3, 0)

@@ -73,3 +73,8 @@ pub fn Program.place(self, function: Size, name: Str) -> Place? {
 
 // The line of an instruction as the user counts it, from 1.
 pub fn Program.line_number(self, address: Size) -> Int { @code[address].line + 1 }
+
+// Returns the address of the first instruction that's on this line or below it.
+pub fn Program.address_from(self, line: Size) -> Size? {
+  Size.of(try @code.find_where(instruction => instruction.line >= line))
+}

@@ -2,6 +2,7 @@
 // that. Checkpoints thin out with age, so a run of n steps keeps only about log n of them.
 import ./machine { Machine }
 import ./program { Program }
+import ./stops { Stops }
 
 // The steps between two recent checkpoints. Stepping back replays fewer than this.
 pub type Spacing = Int where 1 <= it <= 1 << 20
@@ -49,9 +50,7 @@ pub fn Timeline.go_back_to(edit self, step: Size) {
     Machine.new(@program.value)
   }
 
-  while @now.steps < step {
-    if not @step_forward() { panic("a step that ran before has to run again") }
-  }
+  while @now.steps < step { @replay_step() }
 }
 
 // Returns false at the start.
@@ -59,4 +58,37 @@ pub fn Timeline.step_back(edit self) -> Bool {
   if @now.steps == 0 { return false }
   @go_back_to(@now.steps - 1)
   true
+}
+
+// A run is done in slices, so that the screen stays alive. `unfinished` asks for another slice, and
+// `at_edge` means that the run has reached the start, the end or a fault.
+pub type Outcome = stopped | at_edge | unfinished
+
+// Goes to the next moment that's a stop, if that's within `budget` steps.
+pub fn Timeline.run_forward(edit self, stops: Stops, budget: Size) -> Outcome {
+  for _ in 0..budget {
+    if not @step_forward() { return :at_edge }
+    if stops.reason(@program.value, @now) is not none { return :stopped }
+  }
+
+  :unfinished
+}
+
+// Goes to the last earlier moment that's a stop, if that's within `budget` steps.
+pub fn Timeline.run_backward(edit self, stops: Stops, budget: Size) -> Outcome {
+  end = @now.steps
+  start = max(end - budget, 0)
+  @go_back_to(start)
+  var latest: Size? = none
+  while @now.steps < end {
+    if stops.reason(@program.value, @now) is not none { latest = @now.steps }
+    @replay_step()
+  }
+
+  @go_back_to(latest else start)
+  if latest is not none { :stopped } else if start == 0 { :at_edge } else { :unfinished }
+}
+
+fn Timeline.replay_step(edit self) {
+  if not @step_forward() { panic("a step that ran before has to run again") }
 }

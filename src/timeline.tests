@@ -52,3 +52,60 @@ test "a long run keeps few checkpoints, and they're closest together near the pr
     earlier = checkpoint.steps
   }
 }
+
+// Returns the step of each stop on the way to the edge, or to `last_step` if that comes first.
+fn stops_forward(
+  edit timeline: Timeline,
+  stops: Stops,
+  budget: Size,
+  last_step: Size,
+) -> List<Int> {
+  var found = List<Int>()
+  while timeline.now.steps < last_step {
+    outcome = timeline.run_forward(stops, min(budget, last_step - timeline.now.steps))
+    if outcome is :at_edge { break }
+    if outcome is :stopped { found.push(timeline.now.steps) }
+  }
+
+  found
+}
+
+fn stops_backward(edit timeline: Timeline, stops: Stops, budget: Size) -> List<Int> {
+  var found = List<Int>()
+  loop {
+    outcome = timeline.run_backward(stops, budget)
+    if outcome is :at_edge { return found }
+    if outcome is :stopped { found.push(timeline.now.steps) }
+  }
+}
+
+// A run never stops where it starts, so each direction leaves out one end.
+fn check_both_directions(
+  built: Program,
+  stops: Stops,
+  budget: Size,
+  expected: fn([Machine], Int) -> Bool,
+) {
+  states = film(built, 151)
+  last = min(states.size - 1, 150)
+  moments = List.filled_by(last + 1, step => Int(step)).filter(step => expected(states, step))
+  var timeline = Timeline.new(built, 3)
+  expect stops_forward(edit timeline, stops, budget, 150) == moments.filter(step => step > 0)
+  expect timeline.now == states[last]
+  expect stops_backward(edit timeline, stops, budget)
+    == moments.filter(step => step < last).reversed()
+  expect timeline.now == states[0]
+}
+
+test "breakpoints stop at the same moments both ways, however a run is sliced" (
+  pieces: List<Piece>,
+  picks: List<u8>,
+  budget: u8,
+) {
+  built = generated(pieces)
+  var stops = Stops {}
+  for pick in picks { stops.toggle_breakpoint(Int(pick) % built.code.size) }
+  check_both_directions(built, stops, Int(budget) + 1, (states, step) => {
+    picks.count(pick => Int(pick) % built.code.size == states[step].address) % 2 == 1
+  })
+}

@@ -1,6 +1,6 @@
 // What the screen shows, and what each key does.
 import extra/term_ui as ui
-import extra/tui { Run, Style }
+import extra/tui { Color, Style }
 import ./app { App }
 import ./code_view
 import ./panes { Pane, Row }
@@ -12,8 +12,12 @@ const muted = Style { dim: true }
 pub fn show(edit app: App) {
   ui.intercept_keys(_ => {
     app.notice.clear()
-    false
+    was_running = app.run is not none
+    if was_running { app.pause() }
+    was_running
   })
+
+  if app.run is not none and ui.every("run", 1ms) { app.continue_run() }
 
   header(app)
   ui.row(height: :fill, () => {
@@ -27,13 +31,21 @@ pub fn show(edit app: App) {
 
   status_line(app)
   detail_line(app)
-  ui.label("←→ step  Tab pane  Enter origin  u return  q quit", style: muted)
+  ui.label(
+    "←→ step  r run  R run back  b break  Tab pane  Enter origin  u return  q quit",
+    style: muted,
+  )
   shortcuts(edit app)
 }
 
 fn shortcuts(edit app: App) {
   if ui.is_pressed(:right) { app.step_forward() }
   if ui.is_pressed(:left) { app.step_back() }
+  if ui.is_pressed(:char('r')) { app.start_run(:forward) }
+  if ui.is_pressed(:char('R')) { app.start_run(:backward) }
+  if ui.is_pressed(:char('s')) { app.go_to_start() }
+  if ui.is_pressed(:char('e')) { app.start_run(:to_end) }
+  if ui.is_pressed(:char('b')) { app.toggle_breakpoint() }
   if ui.is_pressed(:char('u')) and app.return_from_origin() is some(pane) { ui.focus(pane.name) }
   if ui.is_pressed(:enter) {
     app.notice = "Select a value first: Tab moves to the next pane."
@@ -88,18 +100,38 @@ fn value_row(pane: Pane, row: Row) {
   })
 }
 
-// This depends only on the moment, and not on how the user came to it.
+// While it isn't running, this depends only on the moment, and not on how the user came to it.
 fn status_line(app: App) {
-  (text, color) = match app.now().halt(app.program()) {
-    some(:finished) => ("The program has finished.", tui.Color.green)
-    some(:fault(reason)) => (
-      "Fault on line {app.current_line() + 1}: {wording.fault(reason, app.program(), app.now())}.",
-      tui.Color.red,
-    )
-    none => ("Next: {wording.next_step(app.program(), app.now())}.", tui.Color.usual)
+  if app.run is some(run) {
+    direction = if run is :backward { "backward" } else { "forward" }
+    return ui.spinner(title: "Running {direction}. Any key pauses.")
   }
 
-  ui.label(text, style: Style { color, bold: true })
+  program = app.program()
+  now = app.now()
+  runs: List<tui.Run> = match now.halt(program) {
+    some(:finished) => [emphasis("The program has finished.", :green)]
+    some(:fault(reason)) => [
+      emphasis(
+        "Fault on line {app.current_line() + 1}: {wording.fault(reason, program, now)}.",
+        :red,
+      ),
+    ]
+    none => {
+      next = emphasis("Next: {wording.next_step(program, now)}.", :usual)
+      if app.stops.reason(program, now) is some(reason) {
+        [emphasis("{wording.stop(reason)} ", :magenta), next]
+      } else {
+        [next]
+      }
+    }
+  }
+
+  ui.styled_text(runs, wraps: false)
+}
+
+fn emphasis(text: Str, color: Color) -> tui.Run {
+  tui.Run { text, style: Style { color, bold: true } }
 }
 
 fn detail_line(app: App) {

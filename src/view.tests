@@ -107,3 +107,25 @@ test "Enter stays put where nothing was made" {
   )
   expect screen.app.now().steps == 2
 }
+
+test "a breakpoint shows the same screen from either side" {
+  var screen = open(average)
+  expect shows(screen.press(down.repeat(14) + "b"), "●23 load total")
+  _ = screen.press("r")
+  second = screen.press("r")
+  expect shows(second, "Breakpoint. Next: load total.") and shows(second, "step 19 of")
+  expect shows(screen.press("e"), "The program has finished.")
+  expect shows(screen.press("RRR"), "step 19 of")
+  expect shows(screen.press("bR"), "This is the start of the program.")
+}
+
+test "a program that never ends can be paused, and run back to its start" {
+  var screen = open(samples.endless)
+  expect shows(screen.press("r"), "Running forward")
+  screen.session.advance(1ms)
+  expect shows(screen.press(""), "step 400,000 of")
+  expect shows(screen.press("b"), "Paused.") and screen.app.stops.breakpoints.is_empty()
+  expect shows(screen.press("R"), "Running backward")
+  screen.session.advance(1ms)
+  expect shows(screen.press(""), "step 0 of 400,000") and screen.app.run is none
+}

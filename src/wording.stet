@@ -2,6 +2,7 @@
 import ./machine { Fault, Machine, max_frames, max_output, max_stack }
 import ./panes { Row }
 import ./program { Place, Program }
+import ./stops { Reason }
 
 pub fn fault(reason: Fault, program: Program, machine: Machine) -> Text {
   function = program.functions[machine.frame().function]
@@ -16,6 +17,12 @@ pub fn fault(reason: Fault, program: Program, machine: Machine) -> Text {
     :stack_full => "the stack is full, with {max_stack.with_commas()} values"
     :too_many_calls => "there are already {max_frames} frames"
     :out_of_paper => "the output is full, with {max_output.with_commas()} lines"
+  }
+}
+
+pub fn stop(reason: Reason) -> Text {
+  match reason {
+    :breakpoint => "Breakpoint."
   }
 }
 
