@@ -1,9 +1,10 @@
 // The state of a debugging session, and what the user can do to it. This module knows nothing
 // about the screen.
+import ./condition
 import ./machine { Machine }
 import ./panes { Pane, Row }
 import ./program { Program }
-import ./stops { Stops }
+import ./stops { Breakpoint, Stops }
 import ./timeline { Timeline }
 import ./wording
 
@@ -12,6 +13,9 @@ const slice_steps = 200_000
 
 // `to_end` passes every stop.
 pub type Run = forward | backward | to_end
+
+// A condition that's being typed, for the breakpoint at `address`.
+pub data Draft { address: Size, text: Text, problem: Text = "" }
 
 // Where the user was before a jump to an origin.
 type Bookmark { timeline: Frozen<Timeline>, pane: Pane, row: Size }
@@ -30,6 +34,7 @@ pub type App {
   pub selected: [Size; 4] = [0; 4],
   // The reply to the last key.
   pub notice: Text = "",
+  pub draft: Draft? = none,
   trail: List<Bookmark> = [],
 }
 
@@ -89,8 +94,39 @@ pub fn App.pause(edit self) {
   @notice = "Paused."
 }
 
+pub fn App.breakpoint_on(self, line: Size) -> read Breakpoint? {
+  for address, breakpoint in @stops.breakpoints {
+    if @program().code[address].line == line { return breakpoint }
+  }
+
+  none
+}
+
 pub fn App.toggle_breakpoint(edit self) {
   @stops.toggle_breakpoint(@select_instruction() else return)
+}
+
+pub fn App.begin_condition(edit self) {
+  address = @select_instruction() else return
+  @draft = Draft { address, text: @stops.breakpoints.get(address)?.condition?.text else "" }
+}
+
+// Sets the breakpoint, or leaves the draft open to be corrected. A blank one always stops.
+pub fn App.accept_condition(edit self) {
+  edit draft = @draft else return
+  var breakpoint = Breakpoint {}
+  if not draft.text.is_blank() {
+    function = @timeline.program.code[draft.address].function
+    breakpoint.condition = condition.parse(
+      draft.text, @timeline.program.value, function,
+    ) catch trouble {
+      draft.problem = trouble.message
+      return
+    }
+  }
+
+  @stops.breakpoints[draft.address] = breakpoint
+  @draft = none
 }
 
 // Moves the cursor down to an instruction if it isn't on one, and returns its address.

@@ -51,28 +51,25 @@ fn draw(edit frame: Frame, app: App, has_focus: Bool) {
   is_faulted = app.now().halt(app.program()) is some(:fault(_))
   for row in 0..min(frame.rows, source.size - app.first_line) {
     line = app.first_line + row
-    is_current = line == app.current_line()
-    style = if is_current {
-      Style { color: if is_faulted { :red } else { :yellow }, bold: true }
-    } else {
-      line_style(source[line])
-    }
-
     is_selected = line == app.cursor
-    number_style = Style {
+    frame.put(1, row, "{line + 1}".pad_start(digits), Style {
       dim: not is_selected,
       reverse: is_selected and has_focus,
       underline: is_selected and not has_focus,
+    })
+
+    text = source[line].replace("\t", "    ")
+    var style = line_style(source[line])
+    if line == app.current_line() {
+      style = Style { color: if is_faulted { :red } else { :yellow }, bold: true }
+      frame.put(digits + 1, row, "▶", style)
     }
 
-    if app.stops.breakpoints.any(address => app.program().code[address].line == line) {
-      frame.put(0, row, "●", Style { color: :red })
+    if app.breakpoint_on(line) is some(breakpoint) {
+      frame.put(0, row, if breakpoint.condition is none { "●" } else { "◆" }, Style { color: :red })
     }
 
-    frame.put(1, row, "{line + 1}".pad_start(digits), number_style)
-    if is_current { frame.put(digits + 1, row, "▶", style) }
-    room = max(frame.columns - digits - 3, 0)
-    frame.put(digits + 3, row, tui.truncate(source[line].replace("\t", "    "), room), style)
+    frame.put(digits + 3, row, tui.truncate(text, max(frame.columns - digits - 3, 0)), style)
   }
 }
 

@@ -1,23 +1,27 @@
 // Where a run stops. That's decided from the machine's state alone, with no regard to how it was
 // reached, which is why a run stops at the same moments in both directions.
+import ./condition { Condition, Trouble }
 import ./machine { Machine }
 import ./program { Program }
 
-pub type Reason = breakpoint
+pub data Breakpoint { condition: Condition? = none }
+
+// A condition that has no answer stops the run, since passing it might hide the moment that the
+// user is looking for.
+pub type Reason = breakpoint | unanswered(Trouble)
 
 pub data Stops {
-  // These are addresses.
-  breakpoints: Set<Size> = Set(),
+  // The keys are addresses.
+  breakpoints: Map<Size, Breakpoint> = Map(),
 }
 
 pub fn Stops.reason(self, _program: Program, machine: Machine) -> Reason? {
-  if @breakpoints.has(machine.address) { :breakpoint } else { none }
+  breakpoint = try @breakpoints.get(machine.address)
+  test = breakpoint.condition else return :breakpoint
+  is_met = test.holds(machine) catch trouble { return :unanswered(trouble) }
+  if is_met { :breakpoint } else { none }
 }
 
 pub fn Stops.toggle_breakpoint(edit self, address: Size) {
-  if @breakpoints.has(address) {
-    _ = @breakpoints.swap_remove(address)
-  } else {
-    @breakpoints.add(address)
-  }
+  if @breakpoints.swap_remove(address) is none { @breakpoints[address] = Breakpoint {} }
 }

@@ -1,5 +1,7 @@
 import ./assembler { assemble }
+import ./condition
 import ./samples { Piece, Small, film, generated }
+import ./stops { Breakpoint }
 
 type Move = forward(u8) | back(Small) | back_to(u8)
 
@@ -107,5 +109,22 @@ test "breakpoints stop at the same moments both ways, however a run is sliced" (
   for pick in picks { stops.toggle_breakpoint(Int(pick) % built.code.size) }
   check_both_directions(built, stops, Int(budget) + 1, (states, step) => {
     picks.count(pick => Int(pick) % built.code.size == states[step].address) % 2 == 1
+  })
+}
+
+test "a condition stops at the same moments both ways" (
+  pieces: List<Piece>,
+  pick: u8,
+  wanted: Small,
+  budget: u8,
+) {
+  built = generated(pieces)
+  address = Int(pick) % built.code.size
+  test = condition.parse("top + a[0] % 2 == {wanted}", built, built.code[address].function)
+  stops = Stops { breakpoints: Map.of_pairs([(address, Breakpoint { condition: test })]) }
+  check_both_directions(built, stops, Int(budget) + 1, (states, step) => {
+    state = states[step]
+    top = state.stack.last() else return state.address == address
+    state.address == address and top.number + state.cells[0].number % 2 == wanted
   })
 }

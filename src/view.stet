@@ -8,6 +8,14 @@ import ./wording
 
 const muted = Style { dim: true }
 
+const condition_help = """
+  For example: i == 3 and scores[i] > top
+  Values     locals, cells, top, stack[1], height,
+             depth, step
+  Operators  + - * / % == != < <= > >= and or not ( )
+  Enter sets the breakpoint, and Esc cancels.
+  """
+
 // This runs again after every key or timer, so change the state only inside a handler.
 pub fn show(edit app: App) {
   ui.intercept_keys(_ => {
@@ -32,10 +40,11 @@ pub fn show(edit app: App) {
   status_line(app)
   detail_line(app)
   ui.label(
-    "←→ step  r run  R run back  b break  Tab pane  Enter origin  u return  q quit",
+    "←→ step  r run  R run back  b break  c if  Tab pane  Enter origin  u return  q quit",
     style: muted,
   )
   shortcuts(edit app)
+  condition_dialog(edit app)
 }
 
 fn shortcuts(edit app: App) {
@@ -46,6 +55,7 @@ fn shortcuts(edit app: App) {
   if ui.is_pressed(:char('s')) { app.go_to_start() }
   if ui.is_pressed(:char('e')) { app.start_run(:to_end) }
   if ui.is_pressed(:char('b')) { app.toggle_breakpoint() }
+  if ui.is_pressed(:char('c')) { app.begin_condition() }
   if ui.is_pressed(:char('u')) and app.return_from_origin() is some(pane) { ui.focus(pane.name) }
   if ui.is_pressed(:enter) {
     app.notice = "Select a value first: Tab moves to the next pane."
@@ -144,5 +154,24 @@ fn detail_line(app: App) {
     }
   }
 
-  ui.label("")
+  test = app.breakpoint_on(app.cursor)?.condition else return ui.label("")
+  ui.label("Line {app.cursor + 1} stops if {test.text}", style: Style { color: :cyan })
+}
+
+fn condition_dialog(edit app: App) {
+  address = app.draft?.address else return
+  ui.dialog(
+    "condition",
+    "Stop at line {app.program().line_number(address)} if",
+    width: :fixed(60),
+    () => {
+      edit draft = app.draft else return
+      is_entered = ui.text_input("text", edit draft.text, placeholder: "always")
+      if ui.has_changed("typed", draft.text) { draft.problem.clear() }
+      ui.text(draft.problem, style: Style { color: :red })
+      ui.text(condition_help, style: muted)
+      if is_entered { app.accept_condition() }
+      if ui.is_pressed(:escape) { app.draft = none }
+    },
+  )
 }

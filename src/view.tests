@@ -129,3 +129,28 @@ test "a program that never ends can be paused, and run back to its start" {
   screen.session.advance(1ms)
   expect shows(screen.press(""), "step 0 of 400,000") and screen.app.run is none
 }
+
+test "a conditional breakpoint stops only when it's true" {
+  var screen = open(average)
+  text = screen.press(down.repeat(15) + "ci == 2\r")
+  expect shows(text, "◆23 load total") and shows(text, "Line 23 stops if i == 2")
+  expect shows(screen.press("r"), "step 34 of")
+  expect shows(screen.press("r"), "The program has finished.")
+  expect shows(screen.press("R"), "step 34 of")
+  expect shows(screen.press("c\x15\r"), "●23▶ load total")
+}
+
+test "a condition that's refused stays to be corrected, and Esc sets nothing" {
+  var screen = open(average)
+  expect shows(screen.press("cq > 1\r"), "there's no `q` in main") and not screen.session.has_quit()
+  expect not shows(screen.press("\x7f"), "there's no")
+  expect not shows(screen.press("\x1b"), "Stop at line") and screen.app.stops.breakpoints.is_empty()
+}
+
+test "a condition with no answer stops the run, and says why" {
+  var screen = open(average)
+  expect shows(
+    screen.press(down.repeat(12) + "ci > 9\rr"),
+    "The condition has no answer: i is unset.",
+  )
+}

@@ -23,6 +23,7 @@ pub fn fault(reason: Fault, program: Program, machine: Machine) -> Text {
 pub fn stop(reason: Reason) -> Text {
   match reason {
     :breakpoint => "Breakpoint."
+    :unanswered(trouble) => "The condition has no answer: {trouble.message}."
   }
 }
 

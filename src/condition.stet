@@ -1,0 +1,173 @@
+// A breakpoint's condition, such as `i == 3 and scores[i] > top`. It's true if it isn't 0.
+import scan
+import ./arithmetic { truth }
+import ./assembler { name_bytes }
+import ./machine { Machine }
+import ./program { Array, Operator, Program }
+
+// This bounds how deeply parsing and evaluating recurse.
+const max_bytes = 1000
+
+type Expression =
+  | number(Int)
+  | local(slot: Size, name: Text)
+  | cell(Size)
+  | element(Array, index: Expression)
+  | stack(index: Expression)
+  | height
+  | depth
+  | step
+  | compute(Operator, Expression, Expression)
+  | both(Expression, Expression)
+  | either(Expression, Expression)
+
+// It can only be checked in the function that it was parsed for.
+pub type Condition { pub readonly text: Text, expression: Expression }
+
+// Why a condition can't be read, or can't be worked out at some moment.
+pub data Trouble { message: Text }
+
+type Parser { input: scan.Scanner, program: read Program, function: Size }
+
+// A symbol comes before any that it starts with.
+const comparisons: List<Operator> = [:eq, :ne, :le, :ge, :lt, :gt]
+const sums: List<Operator> = [:add, :sub]
+const products: List<Operator> = [:mul, :div, :mod]
+
+pub fn parse(text: Str, program: Program, function: Size) -> Condition {
+  if text.size > max_bytes {
+    fail Trouble { message: "that's longer than {max_bytes} bytes" }
+  }
+
+  var parser = Parser { input: scan.new(text), program, function }
+  expression = parser.disjunction()
+  if parser.input.skip_to_token() is some(next) {
+    fail parser.expected(if next == '=' { "`==`" } else { "`and`, `or` or the end" })
+  }
+
+  Condition { text: text.trim(), expression }
+}
+
+fn Parser.expected(self, what: Str) -> Trouble {
+  rest = @input.rest.trim()
+  Trouble { message: "expected {what} at {if rest.is_empty() { "the end" } else { "`{rest}`" }}" }
+}
+
+fn Parser.operator(edit self, choices: [Operator]) -> Operator? {
+  for choice in choices {
+    if @input.eat_token(choice.symbol) { return choice }
+  }
+
+  none
+}
+
+fn Parser.disjunction(edit self) -> Expression {
+  var left = @conjunction()
+  while @input.eat_keyword("or", name_bytes) { left = :either(left, @conjunction()) }
+  left
+}
+
+fn Parser.conjunction(edit self) -> Expression {
+  var left = @comparison()
+  while @input.eat_keyword("and", name_bytes) { left = :both(left, @comparison()) }
+  left
+}
+
+fn Parser.comparison(edit self) -> Expression {
+  if @input.eat_keyword("not", name_bytes) { return :compute(:eq, @comparison(), :number(0)) }
+  left = @sum()
+  if @operator(comparisons) is some(operator) { :compute(operator, left, @sum()) } else { left }
+}
+
+fn Parser.sum(edit self) -> Expression {
+  var left = @product()
+  while @operator(sums) is some(operator) { left = :compute(operator, left, @product()) }
+  left
+}
+
+fn Parser.product(edit self) -> Expression {
+  var left = @term()
+  while @operator(products) is some(operator) { left = :compute(operator, left, @term()) }
+  left
+}
+
+fn Parser.term(edit self) -> Expression {
+  if @input.eat_token("-") {
+    // The smallest number has no positive twin, so a number is read with its sign.
+    if @input.peek_byte() is some('0'..='9') { return number("-{@input.eat_word(name_bytes)}") }
+    return :compute(:sub, :number(0), @term())
+  }
+
+  if @input.eat_token("(") { return @closed_by(")") }
+  word = @input.eat_word(name_bytes)
+  if word.is_empty() { fail @expected("a number or a name") }
+  if word[0].is_digit() { number(word) } else { @named(word) }
+}
+
+fn number(word: Str) -> Expression {
+  :number(word.to_int() else fail Trouble { message: "`{word}` isn't a 64-bit number" })
+}
+
+fn Parser.closed_by(edit self, bracket: Str) -> Expression {
+  inner = @disjunction()
+  if not @input.eat_token(bracket) { fail @expected("`{bracket}`") }
+  inner
+}
+
+fn Parser.index(edit self) -> Expression {
+  if not @input.eat_token("[") { fail @expected("an index in [ ]") }
+  @closed_by("]")
+}
+
+// The program's own names come before the debugger's.
+fn Parser.named(edit self, name: Str) -> Expression {
+  match @program.place(@function, name) {
+    some(:local(slot)) => :local(slot, name)
+    some(:cell(cell)) => :cell(cell)
+    some(:element(array)) => :element(array, @index())
+    none => match name {
+      "top" => :stack(:number(0))
+      "stack" => :stack(@index())
+      "height" => :height
+      "depth" => :depth
+      "step" => :step
+      else => fail Trouble {
+        message: "there's no `{name}` in {@program.functions[@function].name}",
+      }
+    }
+  }
+}
+
+pub fn Condition.holds(self, machine: Machine) -> Bool { evaluate(@expression, machine) != 0 }
+
+fn evaluate(expression: Expression, machine: Machine) -> Int {
+  match expression {
+    :number(constant) => constant
+    :local(slot, name) => machine.frame().locals[slot]?.number
+      else fail Trouble { message: "{name} is unset" }
+    :cell(cell) => machine.cells[cell].number
+    :element(array, index) => {
+      at = evaluate(index, machine)
+      if not (0 <= at < array.size) { fail Trouble { message: "there's no {array.name}[{at}]" } }
+      machine.cells[array.first_cell + at].number
+    }
+    :stack(index) => {
+      at = evaluate(index, machine)
+      if not (0 <= at < machine.stack.size) { fail Trouble { message: "there's no stack[{at}]" } }
+      machine.stack[machine.stack.size - 1 - at].number
+    }
+    :height => machine.stack.size
+    :depth => machine.frames.size
+    :step => machine.steps
+    :compute(operator, left, right) => {
+      (a, b) = (evaluate(left, machine), evaluate(right, machine))
+      arithmetic.compute(operator, a, b) catch problem {
+        fail Trouble {
+          message: if problem is :overflow { "it overflows" } else { "it divides by zero" },
+        }
+      }
+    }
+    :both(left, right) => truth(evaluate(left, machine) != 0 and evaluate(right, machine) != 0)
+    :either(left, right) => truth(evaluate(left, machine) != 0 or evaluate(right, machine) != 0)
+  }
+}
