@@ -106,6 +106,18 @@ pub fn App.toggle_breakpoint(edit self) {
   @stops.toggle_breakpoint(@select_instruction() else return)
 }
 
+pub fn App.toggle_watch(edit self) {
+  if @now().cells.is_empty() {
+    @notice = "This program has no cells to watch."
+    return
+  }
+
+  cell = @selected[Int(Pane.memory)]
+  @stops.toggle_watch(cell)
+  verb = if @stops.watched_cells.has(cell) { "Watching" } else { "No longer watching" }
+  @notice = "{verb} {@program().cells[cell].name}."
+}
+
 pub fn App.begin_condition(edit self) {
   address = @select_instruction() else return
   @draft = Draft { address, text: @stops.breakpoints.get(address)?.condition?.text else "" }

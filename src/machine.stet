@@ -123,6 +123,25 @@ pub fn Machine.halt(self, program: Program) -> Halt? {
   none
 }
 
+pub data Change { cell: Size, from: Int, to: Int }
+
+// Returns how the next step will change a number in memory, if it will.
+pub fn Machine.next_change(self, program: Program) -> Change? {
+  :store(place) = program.code[@address].op else return none
+  {
+    cell = match place {
+      :local(_) => return none
+      :cell(cell) => cell
+      :element(array) => element(array, @peek(1).number)
+    }
+
+    change = Change { cell, from: @cells[cell].number, to: @peek(0).number }
+    if change.from == change.to { none } else { change }
+  } catch _ {
+    none
+  }  // A store that faults changes nothing.
+}
+
 fn Machine.need(self, count: Size) {
   found = @stack.size - @frame().floor
   if found < count { fail Halt.fault(:too_few_values(count, found)) }

@@ -128,3 +128,20 @@ test "a condition stops at the same moments both ways" (
     state.address == address and top.number + state.cells[0].number % 2 == wanted
   })
 }
+
+test "a watch stops just before each change, both ways" (
+  pieces: List<Piece>,
+  cells: List<Small>,
+  budget: u8,
+) {
+  watched: List<Size> = cells.map(cell => Size(cell + 1))
+  check_both_directions(
+    generated(pieces),
+    Stops { watched_cells: Set.of(watched) },
+    Int(budget) + 1,
+    (states, step) => {
+      next = states.get(step + 1) else return false
+      watched.any(cell => next.cells[cell].number != states[step].cells[cell].number)
+    },
+  )
+}

@@ -40,7 +40,7 @@ pub fn show(edit app: App) {
   status_line(app)
   detail_line(app)
   ui.label(
-    "←→ step  r run  R run back  b break  c if  Tab pane  Enter origin  u return  q quit",
+    "←→ step  r run  R run back  b break  c if  w watch  Tab pane  Enter origin  u return  q quit",
     style: muted,
   )
   shortcuts(edit app)
@@ -59,6 +59,11 @@ fn shortcuts(edit app: App) {
   if ui.is_pressed(:char('u')) and app.return_from_origin() is some(pane) { ui.focus(pane.name) }
   if ui.is_pressed(:enter) {
     app.notice = "Select a value first: Tab moves to the next pane."
+  }
+
+  if ui.is_pressed(:char('w')) {
+    ui.focus(Pane.memory.name)
+    app.notice = "Select a cell, and press w again to watch it."
   }
 
   if ui.is_pressed(:char('q')) { ui.quit() }
@@ -93,18 +98,21 @@ fn value_pane(edit app: App, pane: Pane) {
     count = panes.row_count(pane, app.now())
     if count == 0 { ui.label(pane.when_empty, style: muted) }
     app.selected[Int(pane)] = ui.list(pane.name, count, app.selected[Int(pane)], index => {
-      value_row(pane, app.row(pane, index))
+      is_watched = pane is :memory and app.stops.watched_cells.has(index)
+      value_row(pane, app.row(pane, index), is_watched)
     })
 
     // The operands are on the stack, and one of them is likely to be traced next.
     if ui.is_pressed(:enter) and app.jump_to_origin(pane) { ui.focus(Pane.stack.name) }
+    if pane is :memory and ui.is_pressed(:char('w')) { app.toggle_watch() }
   })
 }
 
-fn value_row(pane: Pane, row: Row) {
+fn value_row(pane: Pane, row: Row, is_watched: Bool) {
   number = if row.number is some(shown) { "{shown}" } else { "" }
   if pane is :output { return ui.label("{row.label} {number}".trim()) }
   ui.row(gap: if number.is_empty() { 0 } else { 1 }, style: Style { dim: row.is_suspended }, () => {
+    if is_watched { ui.label("●", style: Style { color: :red }) }
     ui.label(row.label, width: :fill)
     ui.label(number)
   })
@@ -130,7 +138,7 @@ fn status_line(app: App) {
     none => {
       next = emphasis("Next: {wording.next_step(program, now)}.", :usual)
       if app.stops.reason(program, now) is some(reason) {
-        [emphasis("{wording.stop(reason)} ", :magenta), next]
+        [emphasis("{wording.stop(reason, program)} ", :magenta), next]
       } else {
         [next]
       }

@@ -154,3 +154,24 @@ test "a condition with no answer stops the run, and says why" {
     "The condition has no answer: i is unset.",
   )
 }
+
+test "running back to a watched cell finds the store that changed it" {
+  var screen = open(average)
+  expect shows(screen.press("ew"), "Select a cell")
+  expect shows(screen.press(down.repeat(5) + "w"), "● total 311")
+  text = screen.press("R")
+  expect shows(text, "Watch: total goes from 247 to 311.") and shows(text, "27▶ store total")
+  expect shows(screen.press("Rr"), "Watch: total goes from 247 to 311.")
+  expect shows(screen.press("wR"), "step 0 of")
+}
+
+test "a watch passes a store of the same number, and one that faults" {
+  var screen = open("cell c = 1\nfunc main\n push 1\n store c\n store c\nend")
+  expect shows(screen.press("wwr"), "Fault on line 5")
+  expect shows(screen.press("R"), "step 0 of")
+}
+
+test "there may be no cell to watch" {
+  var screen = open("func main\nend")
+  expect shows(screen.press("ww"), "This program has no cells to watch.")
+}

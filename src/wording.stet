@@ -20,10 +20,12 @@ pub fn fault(reason: Fault, program: Program, machine: Machine) -> Text {
   }
 }
 
-pub fn stop(reason: Reason) -> Text {
+pub fn stop(reason: Reason, program: Program) -> Text {
   match reason {
     :breakpoint => "Breakpoint."
     :unanswered(trouble) => "The condition has no answer: {trouble.message}."
+    :watch(change) =>
+      "Watch: {program.cells[change.cell].name} goes from {change.from} to {change.to}."
   }
 }
 
