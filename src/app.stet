@@ -35,6 +35,7 @@ pub type App {
   // The reply to the last key.
   pub notice: Text = "",
   pub draft: Draft? = none,
+  pub shows_help: Bool = false,
   trail: List<Bookmark> = [],
 }
 

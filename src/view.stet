@@ -3,6 +3,7 @@ import extra/term_ui as ui
 import extra/tui { Color, Style }
 import ./app { App }
 import ./code_view
+import ./help
 import ./panes { Pane, Row }
 import ./wording
 
@@ -39,12 +40,10 @@ pub fn show(edit app: App) {
 
   status_line(app)
   detail_line(app)
-  ui.label(
-    "←→ step  r run  R run back  b break  c if  w watch  Tab pane  Enter origin  u return  q quit",
-    style: muted,
-  )
+  ui.label(help.key_line, style: muted)
   shortcuts(edit app)
   condition_dialog(edit app)
+  if app.shows_help and help.show() { app.shows_help = false }
 }
 
 fn shortcuts(edit app: App) {
@@ -66,6 +65,7 @@ fn shortcuts(edit app: App) {
     app.notice = "Select a cell, and press w again to watch it."
   }
 
+  if ui.is_pressed(:char('?')) { app.shows_help = true }
   if ui.is_pressed(:char('q')) { ui.quit() }
 }
 

@@ -175,3 +175,11 @@ test "there may be no cell to watch" {
   var screen = open("func main\nend")
   expect shows(screen.press("ww"), "This program has no cells to watch.")
 }
+
+test "the help fits, and closes" {
+  var screen = open("func main\nend")
+  expect shows(screen.press(""), "? help q quit")
+  text = screen.press("?")
+  expect shows(text, "Enter go to what made the value") and not text.contains("…")
+  expect not shows(screen.press("\x1b"), "Esc closes") and not screen.session.has_quit()
+}
