@@ -1,5 +1,5 @@
-; The average of these scores is 82, but
-; this program ends with 62. Why?
+; These scores average 82, but
+; this ends with 62. Why?
 
 array scores[5] = 72 85 90 64 99
 cell total
@@ -14,7 +14,7 @@ func main
     print "average:"
 end
 
-; Adds the first `count` scores to total.
+; Adds `count` scores to total.
 func add_up count
     local i
     push 0

@@ -1,5 +1,5 @@
-; Prints factorials, by recursion, until
-; one is too large for the machine.
+; Prints factorials until one is
+; too large for the machine.
 
 cell last
 

@@ -7,7 +7,7 @@ import ./app { App }
 const context_lines = 4
 
 pub fn show(edit app: App) {
-  ui.panel("Code", width: :weighted(5), height: :fill, () => {
+  ui.panel("Code", width: :fill, height: :fill, () => {
     ui.control("code", width: :fill, height: :fill, has_focus => ui.with_size((_, rows) => {
       app.first_line = scrolled(app.first_line, app.cursor, rows, app.program().source.size)
       ui.on_event(event => {

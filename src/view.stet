@@ -31,7 +31,7 @@ pub fn show(edit app: App) {
   header(app)
   ui.row(height: :fill, () => {
     code_view.show(edit app)
-    ui.column(width: :weighted(6), () => {
+    ui.column(width: :fill, () => {
       for pair in [[Pane.stack, Pane.frames], [Pane.memory, Pane.output]] {
         ui.row(height: :fill, () => for pane in pair { value_pane(edit app, pane) })
       }
@@ -71,8 +71,8 @@ fn shortcuts(edit app: App) {
 
 fn header(app: App) {
   ui.row(gap: 2, () => {
-    ui.label(app.title, style: Style { bold: true }, width: :weighted(5))
-    ui.row(width: :weighted(6), gap: 1, () => {
+    ui.label(app.title, style: Style { bold: true }, width: :fill)
+    ui.row(width: :fill, gap: 1, () => {
       time_bar(app.now().steps, app.furthest)
       ui.label("step {app.now().steps.with_commas()} of {app.furthest.with_commas()} seen")
     })
@@ -94,18 +94,23 @@ fn time_bar(step: Size, furthest: Size) {
 }
 
 fn value_pane(edit app: App, pane: Pane) {
-  ui.panel(pane.title, width: :fill, height: :fill, () => {
-    count = panes.row_count(pane, app.now())
-    if count == 0 { ui.label(pane.when_empty, style: muted) }
-    app.selected[Int(pane)] = ui.list(pane.name, count, app.selected[Int(pane)], index => {
-      is_watched = pane is :memory and app.stops.watched_cells.has(index)
-      value_row(pane, app.row(pane, index), is_watched)
-    })
+  ui.panel(
+    pane.title,
+    width: :weighted(if pane is :frames | :output { 11 } else { 9 }),
+    height: :fill,
+    () => {
+      count = panes.row_count(pane, app.now())
+      if count == 0 { ui.label(pane.when_empty, style: muted) }
+      app.selected[Int(pane)] = ui.list(pane.name, count, app.selected[Int(pane)], index => {
+        is_watched = pane is :memory and app.stops.watched_cells.has(index)
+        value_row(pane, app.row(pane, index), is_watched)
+      })
 
-    // The operands are on the stack, and one of them is likely to be traced next.
-    if ui.is_pressed(:enter) and app.jump_to_origin(pane) { ui.focus(Pane.stack.name) }
-    if pane is :memory and ui.is_pressed(:char('w')) { app.toggle_watch() }
-  })
+      // The operands are on the stack, and one of them is likely to be traced next.
+      if ui.is_pressed(:enter) and app.jump_to_origin(pane) { ui.focus(Pane.stack.name) }
+      if pane is :memory and ui.is_pressed(:char('w')) { app.toggle_watch() }
+    },
+  )
 }
 
 fn value_row(pane: Pane, row: Row, is_watched: Bool) {
@@ -162,7 +167,14 @@ fn detail_line(app: App) {
     }
   }
 
-  test = app.breakpoint_on(app.cursor)?.condition else return ui.label("")
+  test = app.breakpoint_on(app.cursor)?.condition else {
+    // The code pane may be too narrow for all of the line.
+    return ui.label(
+      "Line {app.cursor + 1}: {app.program().source[app.cursor].trim()}",
+      style: muted,
+    )
+  }
+
   ui.label("Line {app.cursor + 1} stops if {test.text}", style: Style { color: :cyan })
 }
 

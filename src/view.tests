@@ -183,3 +183,42 @@ test "the help fits, and closes" {
   expect shows(text, "Enter go to what made the value") and not text.contains("…")
   expect not shows(screen.press("\x1b"), "Esc closes") and not screen.session.has_quit()
 }
+
+test "a line that's too long for the code pane is shown whole below it" {
+  var screen = open("func main\n push 1 ; this comment is much wider than the pane is\nend")
+  expect shows(screen.press(""), "Line 2: push 1 ; this comment is much wider than the pane is")
+}
+
+test "no keys on any size of screen cause a panic" (
+  pieces: List<samples.Piece>,
+  choices: List<u8>,
+  columns: u8,
+  rows: u8,
+) {
+  keys = [
+    right.repeat(9),
+    right,
+    left,
+    up,
+    down,
+    "\t",
+    "\r",
+    "u",
+    "R",
+    "s",
+    "b",
+    "w",
+    "c",
+    "x",
+    "?",
+    "\x1b",
+    "\x1b[F",
+  ]
+  size = (Int(columns) % 100, Int(rows) % 30)
+  var screen = Screen {
+    app: App.new("any", samples.generated(pieces)),
+    session: ui.Session.new(size),
+  }
+
+  for choice in choices.first_items(30) { _ = screen.press(keys[Int(choice) % keys.size]) }
+}
