@@ -72,10 +72,8 @@ fn shortcuts(edit app: App) {
 fn header(app: App) {
   ui.row(gap: 2, () => {
     ui.label(app.title, style: Style { bold: true }, width: :fill)
-    ui.row(width: :fill, gap: 1, () => {
-      time_bar(app.now().steps, app.furthest)
-      ui.label("step {app.now().steps.with_commas()} of {app.furthest.with_commas()} seen")
-    })
+    time_bar(app.now().steps, app.furthest)
+    ui.label("step {app.now().steps.with_commas()} of {app.furthest.with_commas()} seen")
   })
 }
 
