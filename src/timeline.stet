@@ -10,6 +10,25 @@ pub type Spacing = Int where 1 <= it <= 1 << 20
 // A checkpoint is dropped once it's this many times older than the gap that it would leave.
 const checkpoint_life = 16
 
+// The state that a machine is in after it has gone straight forward for this many steps. It's none
+// if the machine halts before that.
+pub spec fn state_after(program: Program, steps: Int) -> Machine? {
+  if steps <= 0 {
+    first_state(program)
+  } else {
+    next_state(program, try state_after(program, steps - 1))
+  }
+}
+
+// These two are only for the claims. To a proof, an optional result is none if the call panics.
+pub fn first_state(program: Program) -> Machine? { Machine.new(program) }
+
+pub fn next_state(program: Program, machine: Machine) -> Machine? {
+  var next = copy machine
+  next.step(program) catch _ { return none }
+  next
+}
+
 pub type Timeline {
   pub readonly program: Frozen<Program>,
   pub readonly now: Machine,
@@ -17,6 +36,11 @@ pub type Timeline {
   // Earlier states, the oldest first. They only save time, and any of them can be dropped.
   checkpoints: List<Frozen<Machine>> = [],
 }
+  // However the user came to this step, the whole machine is as it was the first time.
+  claim state_after(@program.value, @now.steps) == @now
+  claim every checkpoint in @checkpoints {
+    state_after(@program.value, checkpoint.steps) == checkpoint.value
+  }
 
 pub fn Timeline.new(take program: Program, spacing: Spacing = 4096) -> Timeline {
   now = Machine.new(program)
@@ -25,6 +49,10 @@ pub fn Timeline.new(take program: Program, spacing: Spacing = 4096) -> Timeline 
 
 // Returns false, and changes nothing, if the program has finished or would fault.
 pub fn Timeline.step_forward(edit self) -> Bool {
+  claim identical(@program, old @program)
+  claim if result { @now.steps == old @now.steps + 1 } else { @now == old @now }
+  claim result == (state_after(@program.value, old @now.steps + 1) is not none)
+
   @now.step(@program.value) catch _ { return false }
   if @now.steps % @spacing == 0 {
     @checkpoints.retain(
@@ -42,6 +70,7 @@ fn is_worth_keeping(mark: Int, now: Int) -> Bool { (now - mark) / checkpoint_lif
 
 pub fn Timeline.go_back_to(edit self, step: Size) {
   require step <= @now.steps
+  claim identical(@program, old @program) and @now.steps == step
 
   @checkpoints.retain(checkpoint => checkpoint.steps <= step)
   @now = if @checkpoints.last() is some(latest) {
@@ -55,6 +84,8 @@ pub fn Timeline.go_back_to(edit self, step: Size) {
 
 // Returns false at the start.
 pub fn Timeline.step_back(edit self) -> Bool {
+  claim identical(@program, old @program) and @now.steps == max(old @now.steps - 1, 0)
+
   if @now.steps == 0 { return false }
   @go_back_to(@now.steps - 1)
   true
