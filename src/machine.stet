@@ -70,6 +70,19 @@ pub fn Machine.step(edit self, program: Program) {
   claim if fails { self == old self }
   claim if succeeds { @steps == old @steps + 1 }
 
+  // A watch is told of every change in memory, and of nothing else.
+  claim @cells.size == old @cells.size
+  claim if (old self).next_change(program) returns foreseen {
+    match foreseen {
+      some(change) => succeeds
+        and (old @cells)[change.cell].number != @cells[change.cell].number
+        and every cell in 0..@cells.size {
+          cell == change.cell or @cells[cell] == (old @cells)[cell]
+        }
+      none => every cell in 0..@cells.size { @cells[cell].number == (old @cells)[cell].number }
+    }
+  }
+
   here = Execution { step: @steps, address: @address }
   var next = @address + 1
   match program.code[@address].op {

@@ -95,9 +95,26 @@ pub fn Timeline.step_back(edit self) -> Bool {
 // `at_edge` means that the run has reached the start, the end or a fault.
 pub type Outcome = stopped | at_edge | unfinished
 
+// Both directions are claimed to stop at exactly these steps.
+pub spec fn is_stop(program: Program, stops: Stops, step: Int) -> Bool {
+  state_after(program, step) is some(state) and stops.reason(program, state) is not none
+}
+
 // Goes to the next moment that's a stop, if that's within `budget` steps.
 pub fn Timeline.run_forward(edit self, stops: Stops, budget: Size) -> Outcome {
-  for _ in 0..budget {
+  claim identical(@program, old @program) and @now.steps >= old @now.steps
+  claim every step in (old @now.steps + 1)..@now.steps { not is_stop(@program.value, stops, step) }
+  claim (result is :stopped)
+    == (@now.steps > old @now.steps and is_stop(@program.value, stops, @now.steps))
+  claim if result is :at_edge { state_after(@program.value, @now.steps + 1) is none }
+  claim if result is :unfinished { @now.steps == old @now.steps + budget }
+
+  for taken in 0..budget {
+    invariant identical(@program, old @program) and @now.steps == old @now.steps + taken
+    invariant every step in (old @now.steps + 1)..=@now.steps {
+      not is_stop(@program.value, stops, step)
+    }
+
     if not @step_forward() { return :at_edge }
     if stops.reason(@program.value, @now) is not none { return :stopped }
   }
@@ -107,11 +124,30 @@ pub fn Timeline.run_forward(edit self, stops: Stops, budget: Size) -> Outcome {
 
 // Goes to the last earlier moment that's a stop, if that's within `budget` steps.
 pub fn Timeline.run_backward(edit self, stops: Stops, budget: Size) -> Outcome {
+  claim identical(@program, old @program) and @now.steps <= old @now.steps
+  claim every step in (@now.steps + 1)..(old @now.steps) {
+    not is_stop(@program.value, stops, step)
+  }
+
+  claim (result is :stopped)
+    == (@now.steps < old @now.steps and is_stop(@program.value, stops, @now.steps))
+  claim if result is :at_edge { @now.steps == 0 }
+  claim if result is :unfinished { @now.steps == old @now.steps - budget }
+
   end = @now.steps
   start = max(end - budget, 0)
   @go_back_to(start)
   var latest: Size? = none
   while @now.steps < end {
+    invariant identical(@program, old @program) and start <= @now.steps <= end
+    invariant if latest is some(found) {
+      start <= found < @now.steps and is_stop(@program.value, stops, found)
+    }
+
+    invariant every step in (if latest is some(found) { found + 1 } else { start })..@now.steps {
+      not is_stop(@program.value, stops, step)
+    }
+
     if stops.reason(@program.value, @now) is not none { latest = @now.steps }
     @replay_step()
   }
@@ -122,4 +158,14 @@ pub fn Timeline.run_backward(edit self, stops: Stops, budget: Size) -> Outcome {
 
 fn Timeline.replay_step(edit self) {
   if not @step_forward() { panic("a step that ran before has to run again") }
+}
+
+// The rule as a user would try it: from one stop, run on to the next, and then run back.
+pub fn returns_to_its_stop(take timeline: Timeline, stops: Stops, budget: Size) -> Bool {
+  claim result
+
+  before = copy timeline.now
+  if stops.reason(timeline.program.value, before) is none { return true }
+  if timeline.run_forward(stops, budget) is not :stopped { return true }
+  timeline.run_backward(stops, budget) is :stopped and timeline.now == before
 }
