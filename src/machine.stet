@@ -64,6 +64,30 @@ pub fn Machine.new(program: Program) -> Machine {
 // The frame of the function that's running.
 pub fn Machine.frame(self) -> read Frame { @frames[@frames.size - 1] }
 
+// Whether a value is anywhere that the user can select it.
+pub spec fn Machine.holds(self, value: Value) -> Bool {
+  @stack.has(value)
+    or @cells.has(value)
+    or (any frame in @frames {
+      any local in frame.locals { local == value }
+    })
+    or any line in @output { line.value == value }
+}
+
+// Whether the step from `before` to `after` made this value, which says so in its origin.
+pub spec fn is_made_between(
+  program: Program,
+  before: Machine,
+  after: Machine,
+  value: Value,
+) -> Bool {
+  value.origin is :made(execution)
+    and execution.step == before.steps
+    and execution.address == before.address
+    and program.code.get(before.address)?.op is some(:push(_) | :compute(_))
+    and after.stack.last() == value
+}
+
 // Runs one instruction, or fails with a Halt.
 pub fn Machine.step(edit self, program: Program) {
   // A fault halts before the instruction changes anything.
@@ -80,6 +104,13 @@ pub fn Machine.step(edit self, program: Program) {
           cell == change.cell or @cells[cell] == (old @cells)[cell]
         }
       none => every cell in 0..@cells.size { @cells[cell].number == (old @cells)[cell].number }
+    }
+  }
+
+  // Every value is carried with its origin intact, apart from one that this step makes.
+  claim every value: Value {
+    if @holds(value) {
+      (old self).holds(value) or (succeeds and is_made_between(program, old self, self, value))
     }
   }
 

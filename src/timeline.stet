@@ -1,8 +1,10 @@
 // Moves a machine through time. To go back, it restores a checkpoint and replays the steps after
 // that. Checkpoints thin out with age, so a run of n steps keeps only about log n of them.
-import ./machine { Machine }
+import ./machine { Machine, Value, is_made_between }
 import ./program { Program }
 import ./stops { Stops }
+
+part proofs/timeline
 
 // The steps between two recent checkpoints. Stepping back replays fewer than this.
 pub type Spacing = Int where 1 <= it <= 1 << 20
@@ -158,14 +160,4 @@ pub fn Timeline.run_backward(edit self, stops: Stops, budget: Size) -> Outcome {
 
 fn Timeline.replay_step(edit self) {
   if not @step_forward() { panic("a step that ran before has to run again") }
-}
-
-// The rule as a user would try it: from one stop, run on to the next, and then run back.
-pub fn returns_to_its_stop(take timeline: Timeline, stops: Stops, budget: Size) -> Bool {
-  claim result
-
-  before = copy timeline.now
-  if stops.reason(timeline.program.value, before) is none { return true }
-  if timeline.run_forward(stops, budget) is not :stopped { return true }
-  timeline.run_backward(stops, budget) is :stopped and timeline.now == before
 }
