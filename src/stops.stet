@@ -7,7 +7,7 @@ import ./program { Program }
 pub data Breakpoint { condition: Condition? = none }
 
 // A condition that has no answer stops the run, since passing it might hide the moment that the
-// user is looking for.
+// user is looking for. A watch stops before the `store` that changes its cell.
 pub type Reason = breakpoint | unanswered(Trouble) | watch(Change)
 
 pub data Stops {
@@ -17,6 +17,14 @@ pub data Stops {
 }
 
 pub fn Stops.reason(self, program: Program, machine: Machine) -> Reason? {
+  spec is_watched = machine.next_change(program) is some(next) and @watched_cells.has(next.cell)
+  claim if is_watched { result is not none }
+  claim if @breakpoints.get(machine.address) is some(set) and set.condition is none {
+    result is not none
+  }
+
+  claim if result is not none { is_watched or @breakpoints.has(machine.address) }
+
   if machine.next_change(program) is some(change) and @watched_cells.has(change.cell) {
     return :watch(change)
   }
