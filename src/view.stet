@@ -113,7 +113,10 @@ fn value_pane(edit app: App, pane: Pane) {
 
 fn value_row(pane: Pane, row: Row, is_watched: Bool) {
   number = if row.number is some(shown) { "{shown}" } else { "" }
-  if pane is :output { return ui.label("{row.label} {number}".trim()) }
+  if pane is :output {
+    return ui.text(if row.label.is_empty() { number } else { "{row.label} {number}" })
+  }
+
   ui.row(gap: if number.is_empty() { 0 } else { 1 }, style: Style { dim: row.is_suspended }, () => {
     if is_watched { ui.label("●", style: Style { color: :red }) }
     ui.label(row.label, width: :fill)

@@ -222,3 +222,17 @@ test "no keys on any size of screen cause a panic" (
 
   for choice in choices.first_items(30) { _ = screen.press(keys[Int(choice) % keys.size]) }
 }
+
+test "a long line of output wraps, so that its number is seen" {
+  var screen = open(
+    "func main\n say \"\"\n push 40\n push 2\n add\n print \"a caption that is wider than its pane\"\nend"
+  )
+  expect shows(screen.press("e"), "│42 │")
+  expect shows(screen.press("\t\t\t\t\r"), "5▶ add")
+}
+
+test "a click selects a line of code" {
+  var screen = open(average)
+  _ = screen.press("")
+  expect shows(screen.press("\x1b[<0;10;12M\x1b[<0;10;12mb"), "●10 load total")
+}
