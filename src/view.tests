@@ -236,3 +236,17 @@ test "a click selects a line of code" {
   _ = screen.press("")
   expect shows(screen.press("\x1b[<0;10;12M\x1b[<0;10;12mb"), "●10 load total")
 }
+
+test "each fault is put in the program's own terms" {
+  (lines, expected) = each(
+    ("push 1, add", "it needs 2 values, and main has 1 on the stack."),
+    ("local x, load x", "nothing has been stored in x yet."),
+    ("push 2, load a[]", "there's no a[2], as the indexes are 0 to 1."),
+    ("push 9223372036854775807, push 2, mul", "9223372036854775807 * 2 doesn't fit in 64 bits."),
+    ("call main", "there are already 256 frames."),
+    ("l: push 1, jump l", "the stack is full, with 1,024 values."),
+    ("l: say \"hi\", jump l", "the output is full, with 10,000 lines."),
+  )
+  var screen = open("array a[2], func main, {lines}, end".replace(",", "\n"))
+  expect shows(screen.press("r"), expected)
+}

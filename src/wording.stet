@@ -1,7 +1,7 @@
 // Says in words what the machine is about to do, and where its values came from.
 import ./machine { Fault, Machine, max_frames, max_output, max_stack }
 import ./panes { Row }
-import ./program { Place, Program }
+import ./program { Operator, Place, Program }
 import ./stops { Reason }
 
 pub fn fault(reason: Fault, program: Program, machine: Machine) -> Text {
@@ -13,7 +13,10 @@ pub fn fault(reason: Fault, program: Program, machine: Machine) -> Text {
     :bad_index(array, index) =>
       "there's no {array.name}[{index}], as the indexes are 0 to {array.size - 1}"
     :arithmetic(:division_by_zero) => "it would divide by zero"
-    :arithmetic(:overflow) => "the answer wouldn't fit in 64 bits"
+    :arithmetic(:overflow) => {
+      :compute(operator) = program.code[machine.address].op else panic("only arithmetic overflows")
+      "{calculation(operator, machine)} doesn't fit in 64 bits"
+    }
     :stack_full => "the stack is full, with {max_stack.with_commas()} values"
     :too_many_calls => "there are already {max_frames} frames"
     :out_of_paper => "the output is full, with {max_output.with_commas()} lines"
@@ -37,7 +40,7 @@ pub fn next_step(program: Program, machine: Machine) -> Text {
     :dup => "copy {operand(machine, 0)}"
     :over => "copy {operand(machine, 1)}"
     :swap => "swap {operand(machine, 1)} and {operand(machine, 0)}"
-    :compute(operator) => "work out {operand(machine, 1)} {operator.symbol} {operand(machine, 0)}"
+    :compute(operator) => "work out {calculation(operator, machine)}"
     :load(place) => "load {place_name(place, 0, program, machine)}"
     :store(place) => "store {operand(machine, 0)} in {place_name(place, 1, program, machine)}"
     :jump(target) => "jump to line {program.line_number(target)}"
@@ -53,6 +56,10 @@ pub fn next_step(program: Program, machine: Machine) -> Text {
 
 fn operand(machine: Machine, depth: Size) -> Int {
   machine.stack[machine.stack.size - 1 - depth].number
+}
+
+fn calculation(operator: Operator, machine: Machine) -> Text {
+  "{operand(machine, 1)} {operator.symbol} {operand(machine, 0)}"
 }
 
 fn place_name(place: Place, index_depth: Size, program: Program, machine: Machine) -> Text {
