@@ -18,3 +18,16 @@
 4. Selecting a value takes me to the very instruction, on the very step, that made it.
 5. The machine never gives a wrong number: arithmetic is exact, or it faults.
 6. A program that never ends can't hang the debugger or use up my computer's memory.
+
+## Other rules
+- A run never stops at the moment that it starts from, so `r` or `R` at a stop moves on.
+- A condition that has no answer, such as one that reads an unset local, stops the run and says why.
+- In a condition, the program's own names come before `top`, `stack`, `height`, `depth` and `step`.
+  A condition has at most 1,000 bytes, which bounds its nesting, and a blank one always stops.
+- Storing the number that a cell already holds isn't a change. Locals can't be watched.
+- `b` or `c` on a line with no instruction acts on the next instruction below it.
+- `Enter` on a value that was declared, and never made, goes to step 0 and selects the declaration.
+- Going back replays from a checkpoint, and old checkpoints are sparse. So after a very long run, a
+  move far back can hold the keys up for about an eighth of the time that those steps took to run.
+- A program with a mistake isn't opened. One mistake is printed with its line, and the
+  exit code is 1. A local can't have a cell's name, and a label belongs to its function.
