@@ -3,7 +3,8 @@
 ## Open questions
 - **How large is the machine?** SPEC.md says only "small". It has 256 cells, a stack of 1,024
   values, 256 call frames and paper for 10,000 lines of output, so a runaway recursion or printing
-  loop ends in a fault that can be examined. The number of steps has no limit.
+  loop ends in a fault that can be examined. A function with more than 256 locals is refused, since
+  rule 6 can't hold without some limit on them. The number of steps has no limit.
 - **Does copying a value make it?** Taken as no. A value is made by `push` or by arithmetic, and
   `load`, `store`, `dup`, `swap`, `over`, `call` and `print` only carry it. To find who stored a
   value in a cell, watch the cell and run backward.

@@ -78,7 +78,8 @@ A program has one instruction on each line, and starts at `func main`.
 
 These are faults: dividing by zero, an answer that doesn't fit, an index outside its array, loading
 an unset local, and taking a value that the running function didn't put on the stack. So is going
-past 1,024 values on the stack, 256 frames or 10,000 lines of output. Memory has up to 256 cells.
+past 1,024 values on the stack, 256 frames or 10,000 lines of output. Memory has up to 256 cells,
+and a function up to 256 locals, counting its parameters.
 
 ## What's proved
 For every program, provided that the debugger itself doesn't panic:

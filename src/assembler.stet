@@ -1,6 +1,8 @@
 // Turns source text into a Program. The first pass collects the names, and the second translates
 // the instructions, so a name can be used above its declaration.
-import ./program { Array, Cell, Function, Instruction, Op, Operator, Place, Program, max_cells }
+import ./program {
+  Array, Cell, Function, Instruction, Op, Operator, Place, Program, max_cells, max_locals,
+}
 
 // `line` is counted from 0.
 pub data Mistake { line: Size, message: Text }
@@ -136,6 +138,10 @@ fn Assembler.add_locals(edit self, statement: Statement, function: Size, names: 
     statement.check_name(name)
     if @program.place(function, name) is not none {
       fail statement.mistake("the name `{name}` is already in use")
+    }
+
+    if @program.functions[function].locals.size >= max_locals {
+      fail statement.mistake("a function can have only {max_locals} parameters and locals")
     }
 
     @program.functions[function].locals.push(name)

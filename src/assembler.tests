@@ -37,6 +37,15 @@ test "memory can be filled, but not overfilled" {
   expect complaint("cell c\narray a[9223372036854775807]") == "2: the machine has only 256 cells"
 }
 
+// With no limit, a recursion with 5,000 locals took 3 GB for its checkpoints.
+test "a function's parameters and locals have one limit between them" {
+  names = List.filled_by(255, slot => "v{slot}").join(" ")
+  refusal = "a function can have only 256 parameters and locals"
+  expect complaint("func f {names}\nlocal a\nend\nfunc main\nlocal {names} a\nend") == "accepted"
+  expect complaint("func f {names}\nlocal a\nlocal b") == "3: {refusal}"
+  expect complaint("func f {names} a b") == "1: {refusal}"
+}
+
 test "a mistake in an instruction is explained" {
   expect complaint_in_main("plus") == "4: there's no instruction `plus`"
   expect complaint_in_main("add 1") == "4: `add` takes nothing after it"

@@ -3,6 +3,9 @@
 
 pub const max_cells = 256
 
+// Every frame has room for all of its function's locals, and every checkpoint copies every frame.
+pub const max_locals = 256
+
 pub table Operator | symbol: Str {
   add              | "+"
   sub              | "-"
