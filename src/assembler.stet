@@ -20,15 +20,47 @@ type Assembler {
   open: (Size, Size)? = none,
 }
 
+// An address is in a function, or is that of the next instruction that the function will be given.
+spec fn Assembler.leads_into(self, function: Int, address: Int) -> Bool {
+  if 0 <= address < @instructions.size { return @instructions[address].1 == function }
+  address == @instructions.size and @open is some((open, _)) and open == function
+}
+
+// What the first pass keeps true. Once no function is open, this makes the program valid.
+spec fn Assembler.is_consistent(self) -> Bool {
+  functions = @program.functions
+  @program.has_valid_memory()
+    and (if @open is some((open, _)) { open < functions.size } else { true })
+    and (every _, function in @function_names { function < functions.size })
+    and (every key, address in @labels { @leads_into(key.0, address) })
+    and (every index, function in functions {
+      @leads_into(index, function.entry) and function.parameter_count <= function.locals.size <= 256
+    })
+    and every address, instruction in @instructions {
+      instruction.0.line < @program.source.size
+        and instruction.1 < functions.size
+        and instruction.0.words.size > 0
+        and (instruction.0.words[0] == "end" or @leads_into(instruction.1, address + 1))
+    }
+}
+
 pub const name_bytes = ascii_set_where(c => c is 'a'..='z' | 'A'..='Z' | '0'..='9' | '_')
 
 pub fn assemble(source: Str) -> Program {
+  claim never panics
+  claim if succeeds { result.is_valid() }
+
   lines: List<Text> = source.trim_prefix("\u{feff}").lines().map(line => "{line}")
   var assembler = Assembler {
     program: Program { source: lines, code: [], functions: [], main: 0, cells: [], globals: Map() },
   }
 
-  for line, text in lines { assembler.collect(split(line, text)) }
+  for line, text in lines {
+    invariant assembler.is_consistent() and assembler.program.source == lines
+
+    assembler.collect(split(line, text))
+  }
+
   if assembler.open is some((_, line)) {
     fail Mistake { line, message: "this function has no `end`" }
   }
@@ -43,6 +75,8 @@ pub fn assemble(source: Str) -> Program {
 }
 
 fn split(line: Size, text: Str) -> Statement {
+  claim if succeeds { result.line == line }
+
   (before_quote, after_quote) = text.cut('"')
   (code, comment) = before_quote.cut(';')
   var words: List<Text> = code.words().map(word => "{word}")
@@ -78,6 +112,9 @@ fn Statement.check_name(self, name: Str) {
 }
 
 fn Assembler.collect(edit self, take statement: Statement) {
+  proved require @is_consistent() and statement.line < @program.source.size
+  claim if succeeds { @is_consistent() and @program.source == old @program.source }
+
   if statement.label is some(label) { @add_label(statement, label) }
   [word, ..] = statement.words else return
   if statement.quoted is not none and word != "print" and word != "say" {
@@ -97,6 +134,9 @@ fn Assembler.collect(edit self, take statement: Statement) {
 }
 
 fn Assembler.add_label(edit self, statement: Statement, label: Str) {
+  proved require @is_consistent()
+  claim if succeeds { @is_consistent() and @program.source == old @program.source }
+
   statement.check_name(label)
   (function, _) = @open else fail statement.mistake("a label has to be inside a `func`")
   key = (function, "{label}")
@@ -108,6 +148,9 @@ fn Assembler.add_label(edit self, statement: Statement, label: Str) {
 }
 
 fn Assembler.begin_function(edit self, statement: Statement) {
+  proved require @is_consistent()
+  claim if succeeds { @is_consistent() and @program.source == old @program.source }
+
   if @open is not none { fail statement.mistake("the function above has no `end`") }
   [_, name, ..] = statement.words else fail statement.mistake("`func` needs a name")
   statement.check_name(name)
@@ -134,7 +177,13 @@ fn Assembler.begin_function(edit self, statement: Statement) {
 }
 
 fn Assembler.add_locals(edit self, statement: Statement, function: Size, names: [Text]) {
-  for name in names {
+  proved require function < @program.functions.size
+    and @program.functions[function].locals.size <= 256
+  claim if succeeds { @has_added_locals(old self, function, names.size) }
+
+  for count, name in names {
+    invariant @has_added_locals(old self, function, count)
+
     statement.check_name(name)
     if @program.place(function, name) is not none {
       fail statement.mistake("the name `{name}` is already in use")
@@ -148,8 +197,24 @@ fn Assembler.add_locals(edit self, statement: Statement, function: Size, names: 
   }
 }
 
+spec fn Assembler.has_added_locals(self, before: Assembler, function: Int, count: Int) -> Bool {
+  (now, was) = (@program.functions, before.program.functions)
+  identical(self, Assembler { ..before, program: Program { ..before.program, functions: now } })
+    and now.size == was.size
+    and every index in 0..now.size {
+      now[index].entry == was[index].entry
+        and now[index].parameter_count == was[index].parameter_count
+        and now[index].locals.size
+          == was[index].locals.size + if index == function { count } else { 0 }
+        and (index != function or now[index].locals.size <= 256)
+    }
+}
+
 // Reads `cell total = 5` or `array scores[3] = 1 2 3`. Cells that are given no number start at 0.
 fn Assembler.declare(edit self, statement: Statement) {
+  proved require @is_consistent() and statement.line < @program.source.size
+  claim if succeeds { @is_consistent() and @program.source == old @program.source }
+
   if @open is not none {
     fail statement.mistake("memory has to be declared outside any `func`")
   }
@@ -199,6 +264,19 @@ fn Assembler.declare(edit self, statement: Statement) {
 }
 
 fn Assembler.translate(self, statement: Statement, function: Size) -> Op {
+  proved require @is_consistent() and @open is none
+  claim if succeeds {
+    match result {
+      :load(place) | :store(place) => @program.has_place(function, place)
+      :jump(target) | :jump_if_zero(target) | :jump_unless_zero(target) =>
+        @leads_into(function, target)
+      :call(callee) => callee < @program.functions.size
+      else => true
+    }
+  }
+
+  claim if succeeds and statement.words[0] == "end" { result is :ret }
+
   word = statement.words[0]
   match word {
     "push" => :push(statement.number(statement.operand("a number")))

@@ -65,8 +65,59 @@ pub data Program {
   globals: Map<Text, Place>,
 }
 
+// Every address and name in the program is in range, and a function can only be left by a call, a
+// return or a halt. The assembler is proved to make no other kind of program.
+pub spec fn Program.is_valid(self) -> Bool {
+  @has_valid_memory()
+    and @main < @functions.size
+    and (every index, function in @functions {
+      @is_inside(index, function.entry) and function.parameter_count <= function.locals.size <= 256
+    })
+    and every address, instruction in @code {
+      instruction.line < @source.size
+        and instruction.function < @functions.size
+        and @has_operand(instruction.function, instruction.op)
+        and (instruction.op is :ret or @is_inside(instruction.function, address + 1))
+    }
+}
+
+pub spec fn Program.has_valid_memory(self) -> Bool {
+  @cells.size <= 256
+    and (every cell in @cells { cell.line < @source.size })
+    and every _, place in @globals { @is_in_memory(place) }
+}
+
+pub spec fn Program.is_inside(self, function: Int, address: Int) -> Bool {
+  0 <= address < @code.size and @code[address].function == function
+}
+
+pub spec fn Program.has_operand(self, function: Int, op: Op) -> Bool {
+  match op {
+    :load(place) | :store(place) => @has_place(function, place)
+    :jump(target) | :jump_if_zero(target) | :jump_unless_zero(target) =>
+      @is_inside(function, target)
+    :call(callee) => callee < @functions.size
+    else => true
+  }
+}
+
+pub spec fn Program.has_place(self, function: Int, place: Place) -> Bool {
+  :local(slot) = place else return @is_in_memory(place)
+  0 <= function < @functions.size and slot < @functions[function].locals.size
+}
+
+pub spec fn Program.is_in_memory(self, place: Place) -> Bool {
+  match place {
+    :local(_) => false
+    :cell(cell) => cell < @cells.size
+    :element(array) => array.first_cell + array.size <= @cells.size
+  }
+}
+
 // Returns what a name means inside a function.
 pub fn Program.place(self, function: Size, name: Str) -> Place? {
+  claim if @has_valid_memory() and result is some(place) { @has_place(function, place) }
+
   if @functions[function].locals.find_where(local => local == name) is some(slot) {
     return :local(slot)
   }
