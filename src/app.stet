@@ -40,6 +40,8 @@ pub type App {
 }
 
 pub fn App.new(title: Str, take program: Program) -> App {
+  proved require program.is_valid()
+
   var app = App { title, timeline: Timeline.new(program) }
   app.follow()
   app

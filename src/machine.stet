@@ -48,8 +48,35 @@ pub type Machine {
   pub readonly cells: List<Value>,
   pub readonly output: List<Line> = [],
 }
+  // However long a program runs, the machine stays this small.
+  claim @stack.size <= 1024 and 1 <= @frames.size <= 256 and @output.size <= 10_000
+  claim @cells.size <= 256 and every frame in @frames { frame.locals.size <= 256 }
+
+// The program is valid, and everything in the machine that refers to it is in range.
+pub spec fn Machine.fits(self, program: Program) -> Bool {
+  program.is_valid()
+    and @cells.size == program.cells.size
+    and program.is_inside(@frames[@frames.size - 1].function, @address)
+    and (every depth, frame in @frames {
+      frame.function < program.functions.size
+        and frame.locals.size == program.functions[frame.function].locals.size
+        and match frame.call {
+          some(call) =>
+            depth > 0 and program.is_inside(@frames[depth - 1].function, call.address + 1)
+          none => depth == 0
+        }
+    })
+    and every line in @output {
+      line.printed.address < program.code.size
+        and program.code[line.printed.address].op is :print(_) | :say(_)
+    }
+}
 
 pub fn Machine.new(program: Program) -> Machine {
+  proved require program.is_valid()
+  claim never panics
+  claim result.fits(program)
+
   main = program.functions[program.main]
   locals = List<Value?>.filled(main.locals.size, none)
   Machine {
@@ -90,21 +117,21 @@ pub spec fn is_made_between(
 
 // Runs one instruction, or fails with a Halt.
 pub fn Machine.step(edit self, program: Program) {
+  proved require @fits(program)
+  claim never panics except [out_of_time]
+  claim @fits(program)
+
   // A fault halts before the instruction changes anything.
   claim if fails { self == old self }
   claim if succeeds { @steps == old @steps + 1 }
 
   // A watch is told of every change in memory, and of nothing else.
   claim @cells.size == old @cells.size
-  claim if (old self).next_change(program) returns foreseen {
-    match foreseen {
-      some(change) => succeeds
-        and (old @cells)[change.cell].number != @cells[change.cell].number
-        and every cell in 0..@cells.size {
-          cell == change.cell or @cells[cell] == (old @cells)[cell]
-        }
-      none => every cell in 0..@cells.size { @cells[cell].number == (old @cells)[cell].number }
-    }
+  claim match (old self).next_change(program) {
+    some(change) => succeeds
+      and (old @cells)[change.cell].number != @cells[change.cell].number
+      and every cell in 0..@cells.size { cell == change.cell or @cells[cell] == (old @cells)[cell] }
+    none => every cell in 0..@cells.size { @cells[cell].number == (old @cells)[cell].number }
   }
 
   // Every value is carried with its origin intact, apart from one that this step makes.
@@ -157,11 +184,17 @@ pub fn Machine.step(edit self, program: Program) {
   }
 
   @address = next
-  @steps += 1
+  @steps = Size.of(@steps + 1) else out_of_time()
 }
+
+// It would take decades to get here.
+pub fn out_of_time() -> never { panic("a run can't have more than 2^56 steps") }
 
 // Returns why the next step can't be taken, or none if it can.
 pub fn Machine.halt(self, program: Program) -> Halt? {
+  proved require @fits(program)
+  claim never panics except [out_of_time]
+
   var trial = copy self
   trial.step(program) catch halt { return halt }
   none
@@ -171,6 +204,9 @@ pub data Change { cell: Size, from: Int, to: Int }
 
 // Returns how the next step will change a number in memory, if it will.
 pub fn Machine.next_change(self, program: Program) -> Change? {
+  proved require @fits(program)
+  claim never panics
+
   :store(place) = program.code[@address].op else return none
   {
     cell = match place {
@@ -186,13 +222,13 @@ pub fn Machine.next_change(self, program: Program) -> Change? {
   }  // A store that faults changes nothing.
 }
 
-fn Machine.need(self, count: Size) {
+inline fn Machine.need(self, count: Size) {
   found = @stack.size - @frame().floor
   if found < count { fail Halt.fault(:too_few_values(count, found)) }
 }
 
 // Returns the value that has `depth` others above it.
-fn Machine.peek(self, depth: Size) -> Value {
+inline fn Machine.peek(self, depth: Size) -> Value {
   @need(depth + 1)
   @stack[@stack.size - 1 - depth]
 }
@@ -208,17 +244,19 @@ fn Machine.push(edit self, value: Value) {
   @stack.push(value)
 }
 
-fn Machine.replace_top(edit self, count: Size, value: Value) {
+inline fn Machine.replace_top(edit self, count: Size, value: Value) {
+  proved require count >= 1
+
   @stack.truncate(@stack.size - count)
   @stack.push(value)
 }
 
-fn element(array: Array, index: Int) -> Size {
+inline fn element(array: Array, index: Int) -> Size {
   if not (0 <= index < array.size) { fail Halt.fault(:bad_index(array, index)) }
   array.first_cell + index
 }
 
-fn Machine.load(edit self, place: Place) {
+inline fn Machine.load(edit self, place: Place) {
   match place {
     :local(slot) => @push(@frame().locals[slot] else fail Halt.fault(:no_value_yet(slot)))
     :cell(cell) => @push(@cells[cell])
@@ -226,7 +264,7 @@ fn Machine.load(edit self, place: Place) {
   }
 }
 
-fn Machine.store(edit self, place: Place) {
+inline fn Machine.store(edit self, place: Place) {
   match place {
     :local(slot) => {
       value = @pop()
@@ -245,7 +283,9 @@ fn Machine.store(edit self, place: Place) {
 }
 
 // Moves the arguments from the stack to a new frame.
-fn Machine.enter(edit self, program: Program, function: Size, call: Execution) {
+inline fn Machine.enter(edit self, program: Program, function: Size, call: Execution) {
+  proved require program.is_valid()
+
   callee = program.functions[function]
   @need(callee.parameter_count)
   if @frames.size >= max_frames { fail Halt.fault(:too_many_calls) }

@@ -17,6 +17,7 @@ pub data Stops {
 }
 
 pub fn Stops.reason(self, program: Program, machine: Machine) -> Reason? {
+  proved require machine.fits(program)
   spec is_watched = machine.next_change(program) is some(next) and @watched_cells.has(next.cell)
   claim if is_watched { result is not none }
   claim if @breakpoints.get(machine.address) is some(set) and set.condition is none {

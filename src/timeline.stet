@@ -15,6 +15,9 @@ const checkpoint_life = 16
 // The state that a machine is in after it has gone straight forward for this many steps. It's none
 // if the machine halts before that.
 pub spec fn state_after(program: Program, steps: Int) -> Machine? {
+  require program.is_valid()
+  claim if result is some(state) { state.fits(program) }
+
   if steps <= 0 {
     first_state(program)
   } else {
@@ -23,9 +26,15 @@ pub spec fn state_after(program: Program, steps: Int) -> Machine? {
 }
 
 // These two are only for the claims. To a proof, an optional result is none if the call panics.
-pub fn first_state(program: Program) -> Machine? { Machine.new(program) }
+pub fn first_state(program: Program) -> Machine? {
+  proved require program.is_valid()
+
+  Machine.new(program)
+}
 
 pub fn next_state(program: Program, machine: Machine) -> Machine? {
+  proved require machine.fits(program)
+
   var next = copy machine
   next.step(program) catch _ { return none }
   next
@@ -38,6 +47,7 @@ pub type Timeline {
   // Earlier states, the oldest first. They only save time, and any of them can be dropped.
   checkpoints: List<Frozen<Machine>> = [],
 }
+  claim @now.fits(@program.value)
   // However the user came to this step, the whole machine is as it was the first time.
   claim state_after(@program.value, @now.steps) == @now
   claim every checkpoint in @checkpoints {
@@ -45,6 +55,8 @@ pub type Timeline {
   }
 
 pub fn Timeline.new(take program: Program, spacing: Spacing = 4096) -> Timeline {
+  proved require program.is_valid()
+
   now = Machine.new(program)
   Timeline { program: Frozen.of(program), now, spacing }
 }
@@ -99,6 +111,8 @@ pub type Outcome = stopped | at_edge | unfinished
 
 // Both directions are claimed to stop at exactly these steps.
 pub spec fn is_stop(program: Program, stops: Stops, step: Int) -> Bool {
+  require program.is_valid()
+
   state_after(program, step) is some(state) and stops.reason(program, state) is not none
 }
 

@@ -13,7 +13,7 @@ pub fn returns_to_its_stop(take timeline: Timeline, stops: Stops, budget: Size) 
 
 // Going back to a value's origin arrives at the instruction that makes it.
 pub proof fn origin_is_true(program: Program, steps: Size, state: Machine, value: Value) {
-  require state_after(program, steps) == state and state.holds(value)
+  require program.is_valid() and state_after(program, steps) == state and state.holds(value)
   decreases steps
 
   claim match value.origin {
@@ -31,5 +31,6 @@ pub proof fn origin_is_true(program: Program, steps: Size, state: Machine, value
 }
 
 proof fn counts_its_steps(program: Program, steps: Size) {
+  require program.is_valid()
   claim if state_after(program, steps) is some(state) { state.steps == steps }
 }
