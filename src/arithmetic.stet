@@ -4,7 +4,7 @@ import ./program { Operator }
 pub type Problem = division_by_zero | overflow
 
 // What an operator means, on numbers with no limit. Division rounds toward 0.
-spec fn exact(operator: Operator, a: Int, b: Int) -> Int {
+pub spec fn exact(operator: Operator, a: Int, b: Int) -> Int {
   match operator {
     :add => a + b
     :sub => a - b

@@ -1,6 +1,7 @@
 // The stack machine. It has no input, so its state depends only on the program and on how many
 // steps it has taken. Going back in time relies on that.
 import ./arithmetic
+import ./meaning
 import ./program { Array, Op, Place, Program }
 
 pub const max_stack = 1024
@@ -60,6 +61,7 @@ pub spec fn Machine.fits(self, program: Program) -> Bool {
     and (every depth, frame in @frames {
       frame.function < program.functions.size
         and frame.locals.size == program.functions[frame.function].locals.size
+        and frame.floor <= (@frames.get(depth + 1)?.floor else @stack.size)
         and match frame.call {
           some(call) =>
             depth > 0 and program.is_inside(@frames[depth - 1].function, call.address + 1)
@@ -76,6 +78,12 @@ pub fn Machine.new(program: Program) -> Machine {
   proved require program.is_valid()
   claim never panics
   claim result.fits(program)
+  claim result.steps == 0 and result.address == program.functions[program.main].entry
+  claim result.stack.is_empty() and result.output.is_empty() and result.frames.size == 1
+  claim every local in result.frames[0].locals { local is none }
+  claim every at, cell in result.cells {
+    cell.number == program.cells[at].initial and cell.origin == :declared(at)
+  }
 
   main = program.functions[program.main]
   locals = List<Value?>.filled(main.locals.size, none)
@@ -124,6 +132,20 @@ pub fn Machine.step(edit self, program: Program) {
   // A fault halts before the instruction changes anything.
   claim if fails { self == old self }
   claim if succeeds { @steps == old @steps + 1 }
+
+  // It halts exactly when it should, and for the right reason.
+  claim fails == (meaning.obstacle(program, old self) is not none)
+  claim if fails why { meaning.obstacle(program, old self) == why }
+
+  // Otherwise it does just what the instruction means, with just the operands that it names.
+  claim if succeeds { meaning.is_next_stack(program, old self, @stack) }
+  claim if succeeds { @cells == meaning.next_cells(program, old self) }
+  claim if succeeds { meaning.are_next_frames(program, old self, @frames) }
+  claim if succeeds { @output == meaning.next_output(program, old self) }
+  claim if succeeds { @address == meaning.next_address(program, old self) }
+
+  // A function never disturbs the values that its callers left on the stack.
+  claim (old @stack)[..(old @frames)[old @frames.size - 1].floor].is_prefix_of(@stack)
 
   // A watch is told of every change in memory, and of nothing else.
   claim @cells.size == old @cells.size
@@ -194,6 +216,7 @@ pub fn out_of_time() -> never { panic("a run can't have more than 2^56 steps") }
 pub fn Machine.halt(self, program: Program) -> Halt? {
   proved require @fits(program)
   claim never panics except [out_of_time]
+  claim result == meaning.obstacle(program, self)
 
   var trial = copy self
   trial.step(program) catch halt { return halt }
