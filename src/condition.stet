@@ -1,6 +1,6 @@
 // A breakpoint's condition, such as `i == 3 and scores[i] > top`. It's true if it isn't 0.
 import scan
-import ./arithmetic { truth }
+import ./arithmetic { exact, truth }
 import ./assembler { name_bytes }
 import ./machine { Machine }
 import ./program { Array, Operator, Program }
@@ -138,9 +138,56 @@ fn Parser.named(edit self, name: Str) -> Expression {
   }
 }
 
-pub fn Condition.holds(self, machine: Machine) -> Bool { evaluate(@expression, machine) != 0 }
+// Whether the condition is true at this moment, or none if it has no answer.
+pub spec fn Condition.answer(self, machine: Machine) -> Bool? {
+  (try worth(@expression, machine)) != 0
+}
+
+// What an expression means, in exact arithmetic.
+spec fn worth(expression: Expression, machine: Machine) -> Int? {
+  match expression {
+    :number(constant) => constant
+    :local(slot, _) => (try (try machine.frames.last()).locals.get(slot))?.number
+    :cell(cell) => machine.cells.get(cell)?.number
+    :element(array, index) => {
+      at = try worth(index, machine)
+      if 0 <= at < array.size { machine.cells.get(array.first_cell + at)?.number } else { none }
+    }
+    :stack(index) => machine.stack.reversed().get(try worth(index, machine))?.number
+    :height => machine.stack.size
+    :depth => machine.frames.size
+    :step => machine.steps
+    :compute(operator, left, right) => {
+      (a, b) = (try worth(left, machine), try worth(right, machine))
+      if operator is :div | :mod and b == 0 { return none }
+      if -(1 << 63) <= exact(operator, a, b) < 1 << 63 { exact(operator, a, b) } else { none }
+    }
+    :both(left, right) => if (try worth(left, machine)) == 0 {
+      0
+    } else {
+      min((try worth(right, machine)).abs(), 1)
+    }
+    :either(left, right) => if (try worth(left, machine)) != 0 {
+      1
+    } else {
+      min((try worth(right, machine)).abs(), 1)
+    }
+  }
+}
+
+pub fn Condition.holds(self, machine: Machine) -> Bool {
+  claim if succeeds { @answer(machine) == result } else { @answer(machine) is none }
+
+  evaluate(@expression, machine) != 0
+}
 
 fn evaluate(expression: Expression, machine: Machine) -> Int {
+  claim if succeeds {
+    worth(expression, machine) == result
+  } else {
+    worth(expression, machine) is none
+  }
+
   match expression {
     :number(constant) => constant
     :local(slot, name) => machine.frame().locals[slot]?.number

@@ -16,15 +16,33 @@ pub data Stops {
   watched_cells: Set<Size> = Set(),
 }
 
+// A watched cell is about to change.
+pub spec fn Stops.is_watching(self, program: Program, machine: Machine) -> Bool {
+  require machine.fits(program)
+
+  machine.next_change(program) is some(change) and @watched_cells.has(change.cell)
+}
+
+// The next instruction has a breakpoint, with no condition or with one that isn't false.
+pub spec fn Stops.is_breaking(self, machine: Machine) -> Bool {
+  breakpoint = @breakpoints.get(machine.address) else return false
+  test = breakpoint.condition else return true
+  test.answer(machine) != false
+}
+
 pub fn Stops.reason(self, program: Program, machine: Machine) -> Reason? {
   proved require machine.fits(program)
-  spec is_watched = machine.next_change(program) is some(next) and @watched_cells.has(next.cell)
-  claim if is_watched { result is not none }
-  claim if @breakpoints.get(machine.address) is some(set) and set.condition is none {
-    result is not none
-  }
+  claim (result is not none) == (@is_watching(program, machine) or @is_breaking(machine))
 
-  claim if result is not none { is_watched or @breakpoints.has(machine.address) }
+  // The reason that it gives is true.
+  claim match result {
+    some(:watch(next)) => machine.next_change(program) == next and @watched_cells.has(next.cell)
+    some(:breakpoint) => @breakpoints.get(machine.address) is some(set)
+      and (set.condition?.answer(machine) else (set.condition is none))
+    some(:unanswered(_)) =>
+      @breakpoints.get(machine.address)?.condition is some(asked) and asked.answer(machine) is none
+    none => true
+  }
 
   if machine.next_change(program) is some(change) and @watched_cells.has(change.cell) {
     return :watch(change)
@@ -37,10 +55,20 @@ pub fn Stops.reason(self, program: Program, machine: Machine) -> Reason? {
 }
 
 pub fn Stops.toggle_breakpoint(edit self, address: Size) {
+  claim @breakpoints.has(address) != (old @breakpoints).has(address)
+  claim @breakpoints.get(address)?.condition is none
+  claim every other: Size {
+    other == address or @breakpoints.get(other) == (old @breakpoints).get(other)
+  }
+
   if @breakpoints.swap_remove(address) is none { @breakpoints[address] = Breakpoint {} }
 }
 
 pub fn Stops.toggle_watch(edit self, cell: Size) {
+  claim every other: Size {
+    @watched_cells.has(other) == ((old @watched_cells).has(other) != (other == cell))
+  }
+
   if @watched_cells.has(cell) {
     _ = @watched_cells.swap_remove(cell)
   } else {

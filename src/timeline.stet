@@ -113,7 +113,8 @@ pub type Outcome = stopped | at_edge | unfinished
 pub spec fn is_stop(program: Program, stops: Stops, step: Int) -> Bool {
   require program.is_valid()
 
-  state_after(program, step) is some(state) and stops.reason(program, state) is not none
+  state_after(program, step) is some(state)
+    and (stops.is_watching(program, state) or stops.is_breaking(state))
 }
 
 // Goes to the next moment that's a stop, if that's within `budget` steps.

@@ -34,3 +34,15 @@ proof fn counts_its_steps(program: Program, steps: Size) {
   require program.is_valid()
   claim if state_after(program, steps) is some(state) { state.steps == steps }
 }
+
+// A watch stops just before each step that changes its cell's number, and at no other moment.
+pub proof fn a_watch_sees_every_change(program: Program, stops: Stops, step: Size) {
+  require program.is_valid()
+
+  claim if state_after(program, step) is some(before)
+      and state_after(program, step + 1) is some(after) {
+    stops.is_watching(program, before) == any cell in 0..before.cells.size {
+      stops.watched_cells.has(cell) and before.cells[cell].number != after.cells[cell].number
+    }
+  }
+}
