@@ -53,6 +53,9 @@ pub type Timeline {
   claim every checkpoint in @checkpoints {
     state_after(@program.value, checkpoint.steps) == checkpoint.value
   }
+  // However long the run, it keeps only this many copies of the machine.
+  claim @checkpoints.size <= 456
+  claim are_thinned(@checkpoints, @spacing, @now.steps)
 
 pub fn Timeline.new(take program: Program, spacing: Spacing = 4096) -> Timeline {
   proved require program.is_valid()
@@ -73,6 +76,7 @@ pub fn Timeline.step_forward(edit self) -> Bool {
       old_state => is_worth_keeping(old_state.steps / @spacing, @now.steps / @spacing)
     )
     @checkpoints.push(Frozen.of(@now))
+    proof few_are_kept(@checkpoints, @spacing, @now.steps)
   }
 
   true
@@ -80,7 +84,11 @@ pub fn Timeline.step_forward(edit self) -> Bool {
 
 // Both are counted in spacings. Like the marks on a ruler, a rounder number is seen from further
 // away.
-fn is_worth_keeping(mark: Int, now: Int) -> Bool { (now - mark) / checkpoint_life < (mark & -mark) }
+fn is_worth_keeping(mark: Size, now: Size) -> Bool {
+  claim if mark > 0 and mark == now { result } by bits
+
+  (now - mark) / checkpoint_life < (mark & -mark)
+}
 
 pub fn Timeline.go_back_to(edit self, step: Size) {
   require step <= @now.steps

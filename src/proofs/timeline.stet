@@ -46,3 +46,48 @@ pub proof fn a_watch_sees_every_change(program: Program, stops: Stops, step: Siz
     }
   }
 }
+
+// Each checkpoint is at a mark of its own, in order, and is still worth keeping.
+spec fn are_thinned(checkpoints: [Frozen<Machine>], spacing: Spacing, now: Size) -> Bool {
+  (every checkpoint in checkpoints {
+    spacing <= checkpoint.steps <= now
+      and checkpoint.steps % spacing == 0
+      and is_worth_keeping(checkpoint.steps / spacing, now / spacing)
+  })
+    and every later in 0..checkpoints.size {
+      every earlier in 0..later { checkpoints[earlier].steps < checkpoints[later].steps }
+    }
+}
+
+// A mark ends in from 0 to 56 zero bits, and at most eight marks are kept for each such count. So
+// each has its own one of 57 * 8 berths.
+spec fn berth(mark: u64) -> Int {
+  claim if 0 < mark <= 1 << 56 { 0 <= result < 456 }
+
+  if mark == 0 { return 0 }
+  zeros = mark.trailing_zeros()
+  8 * Int(zeros) + Int(((mark >> zeros) >> 1) & 7)
+}
+
+proof fn berths_differ(earlier: Size, later: Size, now: Size) {
+  require 0 < earlier < later <= now and is_worth_keeping(earlier, now)
+  claim berth(u64(earlier)) != berth(u64(later)) by bits
+}
+
+proof fn few_are_kept(checkpoints: [Frozen<Machine>], spacing: Spacing, now: Size) {
+  require are_thinned(checkpoints, spacing, now)
+  claim checkpoints.size <= 456
+
+  berths = checkpoints.map(checkpoint => berth(u64(checkpoint.steps / spacing)))
+  prove every later in 0..berths.size {
+    every earlier in 0..later { berths[earlier] != berths[later] }
+  } by {
+    berths_differ(
+      checkpoints[earlier].steps / spacing,
+      checkpoints[later].steps / spacing,
+      now / spacing,
+    )
+  }
+
+  pigeonhole_in_range(berths, number => number, 0, 456)
+}
