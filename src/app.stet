@@ -38,6 +38,8 @@ pub type App {
   pub shows_help: Bool = false,
   trail: List<Bookmark> = [],
 }
+  claim @stops.fits(@timeline.program.value)
+  claim every bookmark in @trail { identical(bookmark.timeline.program, @timeline.program) }
 
 pub fn App.new(title: Str, take program: Program) -> App {
   proved require program.is_valid()

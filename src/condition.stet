@@ -29,12 +29,49 @@ pub data Trouble { message: Text }
 
 type Parser { input: scan.Scanner, program: read Program, function: Size }
 
+// Every cell and local that the condition names is one that this function can see.
+pub spec fn Condition.fits(self, program: Program, function: Int) -> Bool {
+  0 <= function < program.functions.size
+    and @is_in_range(program.cells.size, program.functions[function].locals.size)
+}
+
+pub spec fn Condition.is_in_range(self, cell_count: Int, local_count: Int) -> Bool {
+  is_in_range(@expression, cell_count, local_count)
+}
+
+spec fn is_in_range(expression: Expression, cell_count: Int, local_count: Int) -> Bool {
+  match expression {
+    :local(slot, _) => slot < local_count
+    :cell(cell) => cell < cell_count
+    :element(array, index) =>
+      array.first_cell + array.size <= cell_count and is_in_range(index, cell_count, local_count)
+    :stack(index) => is_in_range(index, cell_count, local_count)
+    :compute(_, left, right) | :both(left, right) | :either(left, right) =>
+      is_in_range(left, cell_count, local_count) and is_in_range(right, cell_count, local_count)
+    :number(_) | :height | :depth | :step => true
+  }
+}
+
+// The parser has only moved along its input, and what it read there is in range.
+spec fn Parser.has_read(self, before: Parser, expression: Expression) -> Bool {
+  identical(@program, before.program)
+    and @function == before.function
+    and if @program.has_valid_memory() and @program.functions.get(@function) is some(function) {
+      is_in_range(expression, @program.cells.size, function.locals.size)
+    } else {
+      true
+    }
+}
+
 // A symbol comes before any that it starts with.
 const comparisons: List<Operator> = [:eq, :ne, :le, :ge, :lt, :gt]
 const sums: List<Operator> = [:add, :sub]
 const products: List<Operator> = [:mul, :div, :mod]
 
 pub fn parse(text: Str, program: Program, function: Size) -> Condition {
+  proved require program.is_valid() and function < program.functions.size
+  claim if succeeds { result.fits(program, function) }
+
   if text.size > max_bytes {
     fail Trouble { message: "that's longer than {max_bytes} bytes" }
   }
@@ -62,36 +99,68 @@ fn Parser.operator(edit self, choices: [Operator]) -> Operator? {
 }
 
 fn Parser.disjunction(edit self) -> Expression {
+  claim if succeeds { @has_read(old self, result) }
+
   var left = @conjunction()
-  while @input.eat_keyword("or", name_bytes) { left = :either(left, @conjunction()) }
+  while @input.eat_keyword("or", name_bytes) {
+    invariant @has_read(old self, left)
+
+    left = :either(left, @conjunction())
+  }
+
   left
 }
 
 fn Parser.conjunction(edit self) -> Expression {
+  claim if succeeds { @has_read(old self, result) }
+
   var left = @comparison()
-  while @input.eat_keyword("and", name_bytes) { left = :both(left, @comparison()) }
+  while @input.eat_keyword("and", name_bytes) {
+    invariant @has_read(old self, left)
+
+    left = :both(left, @comparison())
+  }
+
   left
 }
 
 fn Parser.comparison(edit self) -> Expression {
+  claim if succeeds { @has_read(old self, result) }
+
   if @input.eat_keyword("not", name_bytes) { return :compute(:eq, @comparison(), :number(0)) }
   left = @sum()
   if @operator(comparisons) is some(operator) { :compute(operator, left, @sum()) } else { left }
 }
 
 fn Parser.sum(edit self) -> Expression {
+  claim if succeeds { @has_read(old self, result) }
+
   var left = @product()
-  while @operator(sums) is some(operator) { left = :compute(operator, left, @product()) }
+  while @operator(sums) is some(operator) {
+    invariant @has_read(old self, left)
+
+    left = :compute(operator, left, @product())
+  }
+
   left
 }
 
 fn Parser.product(edit self) -> Expression {
+  claim if succeeds { @has_read(old self, result) }
+
   var left = @term()
-  while @operator(products) is some(operator) { left = :compute(operator, left, @term()) }
+  while @operator(products) is some(operator) {
+    invariant @has_read(old self, left)
+
+    left = :compute(operator, left, @term())
+  }
+
   left
 }
 
 fn Parser.term(edit self) -> Expression {
+  claim if succeeds { @has_read(old self, result) }
+
   if @input.eat_token("-") {
     // The smallest number has no positive twin, so a number is read with its sign.
     if @input.peek_byte() is some('0'..='9') { return number("-{@input.eat_word(name_bytes)}") }
@@ -109,18 +178,24 @@ fn number(word: Str) -> Expression {
 }
 
 fn Parser.closed_by(edit self, bracket: Str) -> Expression {
+  claim if succeeds { @has_read(old self, result) }
+
   inner = @disjunction()
   if not @input.eat_token(bracket) { fail @expected("`{bracket}`") }
   inner
 }
 
 fn Parser.index(edit self) -> Expression {
+  claim if succeeds { @has_read(old self, result) }
+
   if not @input.eat_token("[") { fail @expected("an index in [ ]") }
   @closed_by("]")
 }
 
 // The program's own names come before the debugger's.
 fn Parser.named(edit self, name: Str) -> Expression {
+  claim if succeeds { @has_read(old self, result) }
+
   match @program.place(@function, name) {
     some(:local(slot)) => :local(slot, name)
     some(:cell(cell)) => :cell(cell)
@@ -176,12 +251,16 @@ spec fn worth(expression: Expression, machine: Machine) -> Int? {
 }
 
 pub fn Condition.holds(self, machine: Machine) -> Bool {
+  proved require @is_in_range(machine.cells.size, machine.frame().locals.size)
+  claim never panics except ["deep recursion"]
   claim if succeeds { @answer(machine) == result } else { @answer(machine) is none }
 
   evaluate(@expression, machine) != 0
 }
 
 fn evaluate(expression: Expression, machine: Machine) -> Int {
+  proved require is_in_range(expression, machine.cells.size, machine.frame().locals.size)
+  claim never panics except ["deep recursion"]
   claim if succeeds {
     worth(expression, machine) == result
   } else {

@@ -16,6 +16,15 @@ pub data Stops {
   watched_cells: Set<Size> = Set(),
 }
 
+// Each condition is on an instruction of a function that can see all that it names.
+pub spec fn Stops.fits(self, program: Program) -> Bool {
+  every address, breakpoint in @breakpoints {
+    if breakpoint.condition is some(test) {
+      address < program.code.size and test.fits(program, program.code[address].function)
+    }
+  }
+}
+
 // A watched cell is about to change.
 pub spec fn Stops.is_watching(self, program: Program, machine: Machine) -> Bool {
   require machine.fits(program)
@@ -31,7 +40,8 @@ pub spec fn Stops.is_breaking(self, machine: Machine) -> Bool {
 }
 
 pub fn Stops.reason(self, program: Program, machine: Machine) -> Reason? {
-  proved require machine.fits(program)
+  proved require @fits(program) and machine.fits(program)
+  claim never panics except ["deep recursion"]
   claim (result is not none) == (@is_watching(program, machine) or @is_breaking(machine))
 
   // The reason that it gives is true.

@@ -1,6 +1,6 @@
 // Moves a machine through time. To go back, it restores a checkpoint and replays the steps after
 // that. Checkpoints thin out with age, so a run of n steps keeps only about log n of them.
-import ./machine { Machine, Value, is_made_between }
+import ./machine { Machine, Value, is_made_between, out_of_time }
 import ./program { Program }
 import ./stops { Stops }
 
@@ -66,6 +66,7 @@ pub fn Timeline.new(take program: Program, spacing: Spacing = 4096) -> Timeline 
 
 // Returns false, and changes nothing, if the program has finished or would fault.
 pub fn Timeline.step_forward(edit self) -> Bool {
+  claim never panics except [out_of_time]
   claim identical(@program, old @program)
   claim if result { @now.steps == old @now.steps + 1 } else { @now == old @now }
   claim result == (state_after(@program.value, old @now.steps + 1) is not none)
@@ -92,6 +93,8 @@ fn is_worth_keeping(mark: Size, now: Size) -> Bool {
 
 pub fn Timeline.go_back_to(edit self, step: Size) {
   require step <= @now.steps
+  claim terminates
+  claim never panics except [out_of_time]
   claim identical(@program, old @program) and @now.steps == step
 
   @checkpoints.retain(checkpoint => checkpoint.steps <= step)
@@ -101,11 +104,17 @@ pub fn Timeline.go_back_to(edit self, step: Size) {
     Machine.new(@program.value)
   }
 
-  while @now.steps < step { @replay_step() }
+  while @now.steps < step {
+    invariant identical(@program, old @program) and @now.steps <= step
+
+    proof passes_every_step(@program.value, @now.steps + 1, old @now.steps)
+    @replay_step()
+  }
 }
 
 // Returns false at the start.
 pub fn Timeline.step_back(edit self) -> Bool {
+  claim never panics except [out_of_time]
   claim identical(@program, old @program) and @now.steps == max(old @now.steps - 1, 0)
 
   if @now.steps == 0 { return false }
@@ -127,6 +136,9 @@ pub spec fn is_stop(program: Program, stops: Stops, step: Int) -> Bool {
 
 // Goes to the next moment that's a stop, if that's within `budget` steps.
 pub fn Timeline.run_forward(edit self, stops: Stops, budget: Size) -> Outcome {
+  proved require stops.fits(@program.value)
+  claim terminates
+  claim never panics except [out_of_time, "deep recursion"]
   claim identical(@program, old @program) and @now.steps >= old @now.steps
   claim every step in (old @now.steps + 1)..@now.steps { not is_stop(@program.value, stops, step) }
   claim (result is :stopped)
@@ -149,6 +161,9 @@ pub fn Timeline.run_forward(edit self, stops: Stops, budget: Size) -> Outcome {
 
 // Goes to the last earlier moment that's a stop, if that's within `budget` steps.
 pub fn Timeline.run_backward(edit self, stops: Stops, budget: Size) -> Outcome {
+  proved require stops.fits(@program.value)
+  claim terminates
+  claim never panics except [out_of_time, "deep recursion"]
   claim identical(@program, old @program) and @now.steps <= old @now.steps
   claim every step in (@now.steps + 1)..(old @now.steps) {
     not is_stop(@program.value, stops, step)
@@ -174,6 +189,7 @@ pub fn Timeline.run_backward(edit self, stops: Stops, budget: Size) -> Outcome {
     }
 
     if stops.reason(@program.value, @now) is not none { latest = @now.steps }
+    proof passes_every_step(@program.value, @now.steps + 1, end)
     @replay_step()
   }
 
@@ -182,5 +198,8 @@ pub fn Timeline.run_backward(edit self, stops: Stops, budget: Size) -> Outcome {
 }
 
 fn Timeline.replay_step(edit self) {
+  proved require state_after(@program.value, @now.steps + 1) is not none
+  claim never panics except [out_of_time]
+
   if not @step_forward() { panic("a step that ran before has to run again") }
 }

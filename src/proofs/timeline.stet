@@ -3,6 +3,7 @@ part of timeline
 
 // The rule as a user would try it: from one stop, run on to the next, and then run back.
 pub fn returns_to_its_stop(take timeline: Timeline, stops: Stops, budget: Size) -> Bool {
+  proved require stops.fits(timeline.program.value)
   claim result
 
   before = copy timeline.now
@@ -28,6 +29,11 @@ pub proof fn origin_is_true(program: Program, steps: Size, state: Machine, value
     counts_its_steps(program, steps - 1)
     if earlier.holds(value) { origin_is_true(program, steps - 1, earlier, value) }
   }
+}
+
+proof fn passes_every_step(program: Program, earlier: Int, later: Int) {
+  require program.is_valid() and earlier <= later and state_after(program, later) is not none
+  claim state_after(program, earlier) is not none
 }
 
 proof fn counts_its_steps(program: Program, steps: Size) {
