@@ -1,12 +1,15 @@
 // The state of a debugging session, and what the user can do to it. This module knows nothing
 // about the screen.
 import ./condition
-import ./machine { Machine }
+import ./machine { Machine, out_of_time }
+import ./meaning { can_step }
 import ./panes { Pane, Row }
 import ./program { Program }
 import ./stops { Breakpoint, Stops }
-import ./timeline { Timeline }
+import ./timeline { Timeline, is_stop }
 import ./wording
+
+part proofs/app
 
 // A run takes this many steps between two looks at the keyboard, which is a few milliseconds.
 const slice_steps = 200_000
@@ -40,6 +43,7 @@ pub type App {
 }
   claim @stops.fits(@timeline.program.value)
   claim every bookmark in @trail { identical(bookmark.timeline.program, @timeline.program) }
+  claim every method { identical(@timeline.program, old @timeline.program) }
 
 pub fn App.new(title: Str, take program: Program) -> App {
   proved require program.is_valid()
@@ -62,26 +66,69 @@ pub fn App.move_cursor(edit self, lines: Int) {
 }
 
 pub fn App.step_forward(edit self) {
+  claim never panics except [out_of_time]
+  claim @now().steps
+    == (old self).now().steps + if can_step(@program(), (old self).now()) { 1 } else { 0 }
+
   _ = @timeline.step_forward()
   @follow()
 }
 
 pub fn App.step_back(edit self) {
+  claim never panics except [out_of_time]
+  claim @now().steps == max((old self).now().steps - 1, 0)
+
   if not @timeline.step_back() { @notice = "This is the start of the program." }
   @follow()
 }
 
 pub fn App.go_to_start(edit self) {
+  claim never panics except [out_of_time]
+  claim @now().steps == 0
+
   @timeline.go_back_to(0)
   @follow()
 }
 
+spec fn App.stops_at(self, run: Run, step: Int) -> Bool {
+  run is not :to_end and is_stop(@timeline.program.value, @stops, step)
+}
+
+// A run that began at step `from` has come this far, and has passed no stop. It's over if it has
+// reached a stop or can go no further, and otherwise it's still going.
+pub spec fn App.has_run(self, run: Run, from: Int) -> Bool {
+  to = @timeline.now.steps
+  is_at_edge = if run is :backward { to == 0 } else { not can_step(@program(), @now()) }
+
+  (if run is :backward { to <= from } else { to >= from })
+    and (every step in (min(from, to) + 1)..max(from, to) { not @stops_at(run, step) })
+    and if @run is none {
+      (to != from and @stops_at(run, to)) or is_at_edge
+    } else {
+      @run == run and to != from and not @stops_at(run, to)
+    }
+}
+
 pub fn App.start_run(edit self, run: Run) {
+  claim @has_run(run, old @timeline.now.steps) and identical(@stops, old @stops)
+
   @run = run
   @continue_run()
 }
 
 pub fn App.continue_run(edit self) {
+  claim terminates
+  claim never panics except [out_of_time, "deep recursion"]
+  claim identical(@stops, old @stops)
+  claim if old @run is some(going) {
+    @has_run(going, old @timeline.now.steps)
+  } else {
+    identical(self, old self)
+  }
+
+  // The keyboard is looked at again after this many steps at most, not counting any replay.
+  claim (@timeline.now.steps - old @timeline.now.steps).abs() <= 200_000
+
   run = @run else return
   outcome = match run {
     :forward => @timeline.run_forward(@stops, slice_steps)
@@ -95,6 +142,8 @@ pub fn App.continue_run(edit self) {
 }
 
 pub fn App.pause(edit self) {
+  claim @run is none and identical(@timeline, old @timeline)
+
   @run = none
   @notice = "Paused."
 }

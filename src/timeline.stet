@@ -1,6 +1,7 @@
 // Moves a machine through time. To go back, it restores a checkpoint and replays the steps after
 // that. Checkpoints thin out with age, so a run of n steps keeps only about log n of them.
 import ./machine { Machine, Value, is_made_between, out_of_time }
+import ./meaning { can_step }
 import ./program { Program }
 import ./stops { Stops }
 
@@ -70,6 +71,7 @@ pub fn Timeline.step_forward(edit self) -> Bool {
   claim identical(@program, old @program)
   claim if result { @now.steps == old @now.steps + 1 } else { @now == old @now }
   claim result == (state_after(@program.value, old @now.steps + 1) is not none)
+  claim result == can_step(@program.value, old @now)
 
   @now.step(@program.value) catch _ { return false }
   if @now.steps % @spacing == 0 {
@@ -139,11 +141,14 @@ pub fn Timeline.run_forward(edit self, stops: Stops, budget: Size) -> Outcome {
   proved require stops.fits(@program.value)
   claim terminates
   claim never panics except [out_of_time, "deep recursion"]
-  claim identical(@program, old @program) and @now.steps >= old @now.steps
+  claim identical(@program, old @program) and 0 <= @now.steps - old @now.steps <= budget
   claim every step in (old @now.steps + 1)..@now.steps { not is_stop(@program.value, stops, step) }
   claim (result is :stopped)
     == (@now.steps > old @now.steps and is_stop(@program.value, stops, @now.steps))
-  claim if result is :at_edge { state_after(@program.value, @now.steps + 1) is none }
+  claim if result is :at_edge {
+    state_after(@program.value, @now.steps + 1) is none and not can_step(@program.value, @now)
+  }
+
   claim if result is :unfinished { @now.steps == old @now.steps + budget }
 
   for taken in 0..budget {
@@ -164,7 +169,7 @@ pub fn Timeline.run_backward(edit self, stops: Stops, budget: Size) -> Outcome {
   proved require stops.fits(@program.value)
   claim terminates
   claim never panics except [out_of_time, "deep recursion"]
-  claim identical(@program, old @program) and @now.steps <= old @now.steps
+  claim identical(@program, old @program) and 0 <= old @now.steps - @now.steps <= budget
   claim every step in (@now.steps + 1)..(old @now.steps) {
     not is_stop(@program.value, stops, step)
   }
