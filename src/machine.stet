@@ -99,7 +99,8 @@ pub fn Machine.new(program: Program) -> Machine {
 // The frame of the function that's running.
 pub fn Machine.frame(self) -> read Frame { @frames[@frames.size - 1] }
 
-// Whether a value is anywhere that the user can select it.
+// Whether a value is anywhere that the user can select it. A frame's call and a line from `say`
+// aren't values, and have `call_is_true` and `line_is_true` in proofs/timeline.stet.
 pub spec fn Machine.holds(self, value: Value) -> Bool {
   @stack.has(value)
     or @cells.has(value)

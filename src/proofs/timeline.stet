@@ -31,6 +31,55 @@ pub proof fn origin_is_true(program: Program, steps: Size, state: Machine, value
   }
 }
 
+// Going back to a frame's call arrives at the `call` that opened it. That's this very frame, and
+// not an earlier one from the same line, since the frame has been open ever since.
+pub proof fn call_is_true(program: Program, steps: Size, state: Machine, depth: Size) {
+  require program.is_valid() and state_after(program, steps) == state
+  require 0 < depth < state.frames.size
+  decreases steps
+
+  claim state.frames[depth].call is some(call)
+    and call.step < steps
+    and state_after(program, call.step) is some(before)
+    and before.address == call.address
+    and before.frames.size == depth
+    and program.code[call.address].op == :call(state.frames[depth].function)
+    and stays_open(program, depth, call.step, steps)
+
+  if steps > 0 and state_after(program, steps - 1) is some(earlier) {
+    counts_its_steps(program, steps - 1)
+    if depth < earlier.frames.size { call_is_true(program, steps - 1, earlier, depth) }
+  }
+}
+
+// There's a frame at this depth at every step after `from`, as far as `to`.
+pub spec fn stays_open(program: Program, depth: Int, from: Int, to: Int) -> Bool {
+  require program.is_valid()
+
+  every step in (from + 1)..=to {
+    state_after(program, step) is some(state) and state.frames.size > depth
+  }
+}
+
+// Going back to where a line was printed arrives at the step that added that line to the output.
+pub proof fn line_is_true(program: Program, steps: Size, state: Machine, index: Size) {
+  require program.is_valid() and state_after(program, steps) == state
+  require index < state.output.size
+  decreases steps
+
+  spec line = state.output[index]
+  claim line.printed.step < steps
+    and state_after(program, line.printed.step) is some(before)
+    and before.address == line.printed.address
+    and before.output.size == index
+    and (program.code[before.address].op is :say(_)) == (line.value is none)
+
+  if steps > 0 and state_after(program, steps - 1) is some(earlier) {
+    counts_its_steps(program, steps - 1)
+    if index < earlier.output.size { line_is_true(program, steps - 1, earlier, index) }
+  }
+}
+
 proof fn passes_every_step(program: Program, earlier: Int, later: Int) {
   require program.is_valid() and earlier <= later and state_after(program, later) is not none
   claim state_after(program, earlier) is not none
