@@ -1,12 +1,12 @@
 // The state of a debugging session, and what the user can do to it. This module knows nothing
 // about the screen.
 import ./condition
-import ./machine { Machine, out_of_time }
+import ./machine { Machine, is_made_between, out_of_time }
 import ./meaning { can_step }
-import ./panes { Pane, Row }
+import ./panes { Pane, Row, Subject }
 import ./program { Program }
 import ./stops { Breakpoint, Stops }
-import ./timeline { Timeline, is_stop }
+import ./timeline { Timeline, is_stop, state_after, stays_open }
 import ./wording
 
 part proofs/app
@@ -44,6 +44,8 @@ pub type App {
   claim @stops.fits(@timeline.program.value)
   claim every bookmark in @trail { identical(bookmark.timeline.program, @timeline.program) }
   claim every method { identical(@timeline.program, old @timeline.program) }
+  // Whatever else the user does after a jump, the way back is kept.
+  claim every method except [jump_to_origin, return_from_origin] { identical(@trail, old @trail) }
 
 pub fn App.new(title: Str, take program: Program) -> App {
   proved require program.is_valid()
@@ -212,9 +214,65 @@ pub fn App.selected_row(self, pane: Pane) -> Row? {
   if index < panes.row_count(pane, @now()) { @row(pane, index) } else { none }
 }
 
+pub spec fn App.selected_subject(self, pane: Pane) -> Subject {
+  panes.subject(pane, @selected[Int(pane)], @timeline.now)
+}
+
+// The next instruction is the one that makes `subject`, which was selected in the machine `later`.
+// Or the subject was declared, and this is the start, with its declaration selected.
+pub spec fn App.is_at_origin(self, subject: Subject, later: Machine) -> Bool {
+  (program, now) = (@timeline.program.value, @timeline.now)
+  if subject is :value(value) and value.origin is :declared(index) {
+    return now.steps == 0
+      and program.cells.get(index) is some(cell)
+      and cell.initial == value.number
+      and @cursor == cell.line
+  }
+
+  next = program.code[now.address]
+  now.steps < later.steps and @cursor == next.line and match subject {
+    :value(value) => state_after(program, now.steps + 1) is some(after)
+      and is_made_between(program, now, after, value)
+    :frame(depth) => next.op is :call(_)
+      and now.frames.size == depth
+      and stays_open(program, depth, now.steps, later.steps)
+    :said(line) => next.op is :say(_) and now.output.size == line
+    :nothing => false
+  }
+}
+
 // Goes back to just before the selected value was made, when its operands are still on the stack.
 // Returns false if there's nowhere to go.
 pub fn App.jump_to_origin(edit self, pane: Pane) -> Bool {
+  spec subject = (old self).selected_subject(pane)
+  claim never panics except [out_of_time]
+  claim result == (subject is not :nothing)
+  claim if result {
+    @is_at_origin(subject, old @timeline.now)
+  } else {
+    identical(@timeline, old @timeline)
+  }
+
+  claim if result {
+    @trail.last() is some(mark)
+      and identical(@trail, old @trail + [mark])
+      and identical(mark.timeline.value, old @timeline)
+      and mark.pane == pane
+      and mark.row == (old @selected)[Int(pane)]
+  } else {
+    identical(@trail, old @trail)
+  }
+
+  spec (code, now) = (@timeline.program.value, @timeline.now)
+  proof {
+    match subject {
+      :value(value) => timeline.origin_is_true(code, now.steps, now, value)
+      :frame(depth) => timeline.call_is_true(code, now.steps, now, depth)
+      :said(line) => timeline.line_is_true(code, now.steps, now, line)
+      :nothing => {}
+    }
+  }
+
   row = @selected_row(pane) else return false
   origin = row.origin else {
     @notice = "No instruction made that."
@@ -241,6 +299,16 @@ pub fn App.jump_to_origin(edit self, pane: Pane) -> Bool {
 
 // Undoes the latest jump to an origin, and returns the pane that it was made from.
 pub fn App.return_from_origin(edit self) -> Pane? {
+  claim never panics
+  claim if (old @trail).last() is some(mark) {
+    result == mark.pane
+      and identical(@timeline, mark.timeline.value)
+      and @selected[Int(mark.pane)] == mark.row
+      and identical(@trail + [mark], old @trail)
+  } else {
+    result is none and identical(@timeline, old @timeline) and @trail.is_empty()
+  }
+
   bookmark = @trail.pop() else {
     @notice = "There's no jump to return from."
     return none

@@ -18,7 +18,78 @@ pub data Row {
   is_suspended: Bool = false,
 }
 
+// What a row stands for. The first frame's heading and an unset local stand for nothing.
+pub spec type Subject = value(Value) | frame(depth: Int) | said(line: Int) | nothing
+
+pub spec fn subject(pane: Pane, index: Int, machine: Machine) -> Subject {
+  claim match result {
+    :value(value) => machine.holds(value)
+    :frame(depth) => 0 < depth < machine.frames.size
+    :said(line) => 0 <= line < machine.output.size and machine.output[line].value is none
+    :nothing => true
+  }
+
+  match pane {
+    :stack => value_subject(machine.stack.reversed().get(index))
+    :frames => subject_in_frames(machine.frames, machine.frames.size, index)
+    :memory => value_subject(machine.cells.get(index))
+    :output => {
+      line = machine.output.get(index) else return :nothing
+      if line.value is some(value) { :value(value) } else { :said(index) }
+    }
+  }
+}
+
+// Only the first `count` frames are listed, from the newest to the oldest.
+spec fn subject_in_frames(frames: [Frame], count: Int, index: Int) -> Subject {
+  decreases count
+  claim match result {
+    :value(value) => any frame in frames {
+      any local in frame.locals { local == value }
+    }
+    :frame(depth) => 0 < depth < frames.size
+    :said(_) => false
+    :nothing => true
+  }
+
+  claim if count <= frames.size
+      and count >= 0
+      and index >= frames[..count].sum(frame => 1 + frame.locals.size) {
+    result is :nothing
+  }
+
+  frame = frames.get(count - 1) else return :nothing
+  if index == 0 {
+    return if count == 1 { :nothing } else { :frame(count - 1) }
+  }
+
+  local = frame.locals.get(index - 1)
+    else return subject_in_frames(frames, count - 1, index - 1 - frame.locals.size)
+  value_subject(local)
+}
+
+spec fn value_subject(slot: Value?) -> Subject {
+  if slot is some(value) { :value(value) } else { :nothing }
+}
+
+// The row has its subject's own number and origin.
+pub spec fn Row.stands_for(self, shown: Subject, machine: Machine) -> Bool {
+  match shown {
+    :value(value) => @number == value.number and @origin == value.origin
+    :frame(depth) =>
+      @number is none and machine.frames.get(depth)?.call is some(call) and @origin == :made(call)
+    :said(index) =>
+      @number is none and machine.output.get(index) is some(line) and @origin == :made(line.printed)
+    :nothing => @number is none and @origin is none
+  }
+}
+
 pub fn row_count(pane: Pane, machine: Machine) -> Int {
+  claim never panics
+
+  // Nothing is left out of a pane.
+  claim every index: Size { index < result or subject(pane, index, machine) is :nothing }
+
   match pane {
     :stack => machine.stack.size
     :frames => machine.frames.sum(frame => 1 + frame.locals.size)
@@ -29,6 +100,11 @@ pub fn row_count(pane: Pane, machine: Machine) -> Int {
 
 // The stack and the frames have their newest at the top.
 pub fn row(pane: Pane, index: Size, program: Program, machine: Machine) -> Row {
+  proved require machine.fits(program)
+  require index < row_count(pane, machine)
+  claim never panics
+  claim result.stands_for(subject(pane, index, machine), machine)
+
   match pane {
     :stack => {
       position = machine.stack.size - 1 - index
@@ -58,8 +134,15 @@ fn value_row(label: Str, value: Value) -> Row {
 }
 
 fn frames_row(index: Size, program: Program, machine: Machine) -> Row {
+  proved require machine.fits(program) and index < row_count(:frames, machine)
+  claim never panics
+  claim result.stands_for(subject(:frames, index, machine), machine)
+
   var rest: Int = index
   for depth, frame in reverse machine.frames {
+    invariant 0 <= rest < machine.frames[..depth].sum(older => 1 + older.locals.size)
+    invariant subject_in_frames(machine.frames, depth, rest) == subject(:frames, index, machine)
+
     if rest <= frame.locals.size {
       return Row {
         ..frame_row(rest, program, frame),
@@ -74,7 +157,7 @@ fn frames_row(index: Size, program: Program, machine: Machine) -> Row {
 }
 
 // A frame has a heading, and then a row for each local.
-fn frame_row(index: Int, program: Program, frame: Frame) -> Row {
+inline fn frame_row(index: Int, program: Program, frame: Frame) -> Row {
   function = program.functions[frame.function]
   if index == 0 {
     call = frame.call else return Row { label: function.name }
