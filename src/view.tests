@@ -1,11 +1,13 @@
 // A Session runs the view with no terminal.
 import ./assembler { assemble }
+import ./machine { Machine, Value }
 import ./samples { average, factorial }
 
 const up = "\x1b[A"
 const down = "\x1b[B"
 const right = "\x1b[C"
 const left = "\x1b[D"
+const home = "\x1b[H"
 
 type Screen { app: App, session: ui.Session }
 
@@ -250,3 +252,149 @@ test "each fault is put in the program's own terms" {
   var screen = open("array a[2], func main, {lines}, end".replace(",", "\n"))
   expect shows(screen.press("r"), expected)
 }
+
+type Action =
+  | step_on(samples.Small)
+  | step_back
+  | run_on
+  | run_back
+  | go_to_start
+  | go_to_end
+  | toggle_breakpoint(lines_down: u8)
+  | toggle_watch(rows_down: samples.Small)
+  | enter(Pane, rows_down: samples.Small)
+  | come_back
+
+type Actions = List<Action> where it.size <= 12
+
+// The debugger as README.md describes it, on a recording of the whole run.
+type Model {
+  states: List<Machine>,
+  step: Int = 0,
+  breakpoints: Set<Size> = Set(),
+  watched: Set<Size> = Set(),
+  trail: List<Int> = [],
+}
+
+fn Model.is_stop(self, step: Int) -> Bool {
+  now = @states[step]
+  next = @states.get(step + 1) else now
+  @breakpoints.has(now.address)
+    or @watched.any(cell => now.cells[cell].number != next.cells[cell].number)
+}
+
+// Returns the step that each row of a pane leads to, from the top.
+fn Model.origins(self, pane: Pane) -> List<Int?> {
+  now = @states[@step]
+  var steps = List<Int?>()
+  match pane {
+    :stack => for value in reverse now.stack { steps.push(made_at(value)) }
+    :memory => for value in now.cells { steps.push(made_at(value)) }
+    :output => for line in now.output { steps.push(made_at(line.value) else line.printed.step) }
+    :frames => for frame in reverse now.frames {
+      steps.push(frame.call.map(call => Int(call.step)))
+      for local in frame.locals { steps.push(made_at(local)) }
+    }
+  }
+
+  steps
+}
+
+fn made_at(value: Value?) -> Int? {
+  if (try value).origin is :made(execution) { execution.step } else { 0 }
+}
+
+fn toggle(edit set: Set<Size>, item: Size) {
+  if set.has(item) { _ = set.swap_remove(item) } else { set.add(item) }
+}
+
+// `w` always ends with the memory pane in focus, and Tab goes round from there. Pressed twice in
+// that pane, it changes nothing.
+fn Screen.focus(edit self, pane: Pane?) {
+  watched = copy @app.stops.watched_cells
+  _ = @press("w")
+  if @app.stops.watched_cells != watched { _ = @press("w") }
+  _ = @press("\t".repeat(if pane is some(wanted) { (Int(wanted) + 3) % 5 } else { 2 }))
+}
+
+// Does the same thing on the screen and in the model.
+fn act(edit screen: Screen, edit model: Model, action: Action) {
+  last = model.states.size - 1
+  stops = List.filled_by(last + 1, step => Int(step)).filter(step => model.is_stop(step))
+  (keys, step) = match action {
+    :step_on(tens) => (right.repeat(10 * tens + 1), min(model.step + 10 * tens + 1, last))
+    :step_back => ("{left}", max(model.step - 1, 0))
+    :run_on => ("r", stops.first_where(stop => stop > model.step) else last)
+    :run_back => ("R", stops.last_where(stop => stop < model.step) else 0)
+    :go_to_start => ("s", 0)
+    :go_to_end => ("e", last)
+    :come_back => ("u", model.trail.pop() else model.step)
+    :toggle_breakpoint(lines_down) => {
+      screen.focus(none)
+      line = Int(lines_down) % screen.app.program().source.size
+      _ = screen.press(home + down.repeat(line))
+      toggle(edit model.breakpoints, screen.app.program().code.count(each => each.line < line))
+      ("b", model.step)
+    }
+    :toggle_watch(rows_down) => {
+      screen.focus(:memory)
+      _ = screen.press(home + down.repeat(rows_down))
+      toggle(edit model.watched, min(rows_down, screen.app.now().cells.size - 1))
+      ("w", model.step)
+    }
+    :enter(pane, rows_down) => {
+      screen.focus(pane)
+      _ = screen.press(home + down.repeat(rows_down))
+      origin = model.origins(pane).first_items(rows_down + 1).last() else none
+      if origin is not none { model.trail.push(model.step) }
+      ("\r", origin else model.step)
+    }
+  }
+
+  model.step = step
+  expect shows(screen.press(keys), "step {step} of")
+  expect screen.app.now() == model.states[step]
+  expect Set.of(screen.app.stops.breakpoints.keys()) == model.breakpoints
+  expect screen.app.stops.watched_cells == model.watched
+}
+
+// The proofs stop at the App's methods. This checks that each key calls the right one.
+test "any keys go where they would on a recording of the run" (
+  is_recursive: Bool,
+  actions: Actions,
+) {
+  set_time_limit(120s)
+  var screen = open(if is_recursive { countdown } else { average })
+  var model = Model { states: samples.film(screen.app.program(), 999) }
+  act(edit screen, edit model, :step_on(2))
+  for action in actions { act(edit screen, edit model, action) }
+}
+
+const countdown = """
+  cell calls
+  cell last = 9
+  func main
+    say "counting"
+    push 7
+    push 4
+    call down
+  end
+  func down n
+    local spare
+    load calls
+    push 1
+    add
+    store calls
+    load n
+    dup
+    store last
+    print
+    push 12
+    load n
+    div
+    load n
+    push 1
+    sub
+    call down
+  end
+  """
