@@ -90,3 +90,72 @@ test "any line is assembled or refused, without a panic" (line: Text) {
   _ = complaint_in_main(line)
   _ = complaint("array {line}")
 }
+
+type Few = Int where 0 <= it <= 2
+
+type Line =
+  | plain(Few)
+  | compute(Operator)
+  | push(Int)
+  | local(is_store: Bool, slot: Few)
+  | cell(is_store: Bool, Few)
+  | element(is_store: Bool, Few)
+  | jump(kind: Few, label: Few)
+  | call(Few)
+
+// Functions share the names of their labels and locals, in different orders and at different
+// places.
+fn written(line: Line, function: Int, labels: [Size]) -> (Text, Op) {
+  arrays = [
+    Array { name: "a0", first_cell: 1, size: 1 },
+    Array { name: "a1", first_cell: 3, size: 2 },
+    Array { name: "a2", first_cell: 6, size: 3 },
+  ]
+  match line {
+    :plain(pick) => ("{["dup", "swap", "ret"][pick]}", [Op.dup, Op.swap, Op.ret][pick])
+    :compute(operator) => ("{operator.name}", :compute(operator))
+    :push(number) => ("push {number}", :push(number))
+    :local(is_store, slot) => access(is_store, "v{(slot + function) % 3}", :local(slot))
+    :cell(is_store, pick) => access(is_store, "c{pick}", :cell([0, 2, 5][pick]))
+    :element(is_store, pick) => access(is_store, "a{pick}[]", :element(arrays[pick]))
+    :jump(0, label) => ("jump l{label}", :jump(labels[label]))
+    :jump(1, label) => ("jz l{label}", :jump_if_zero(labels[label]))
+    :jump(_, label) => ("jnz l{label}", :jump_unless_zero(labels[label]))
+    :call(callee) => ("call {function_names[callee]}", :call(callee))
+  }
+}
+
+const function_names = ["f", "main", "g"]
+
+fn access(is_store: Bool, name: Str, place: Place) -> (Text, Op) {
+  if is_store { ("store {name}", :store(place)) } else { ("load {name}", :load(place)) }
+}
+
+// The proofs show that names are in range. This checks that each is the one that was written.
+test "any instructions are assembled as they were written" (
+  bodies: [List<Line>; 3],
+  label_picks: [u8; 3],
+) {
+  var source = List<Text>(), expected = List<Instruction>(), entries = List<Size>()
+  for function, body in bodies {
+    entry = expected.size
+    entries.push(entry)
+    labels: List<Size> = label_picks.map(pick => Size(entry + Int(pick) % (body.size + 1)))
+    source.push("cell c{function}")
+    source.push("array a{function}[{function + 1}]")
+    source.push("func {function_names[function]}")
+    source.push("local v{function} v{(function + 1) % 3} v{(function + 2) % 3}")
+    for (text, op) in body.map(line => written(line, function, labels)) + [("end", Op.ret)] {
+      for label, address in labels {
+        if address == expected.size { source.push("l{label}:") }
+      }
+
+      expected.push(Instruction { op, line: source.size, function })
+      source.push(text)
+    }
+  }
+
+  built = assemble(source.join("\n"))
+  expect built.code == expected and built.main == 1
+  expect built.functions.map(function => function.entry) == entries
+}

@@ -58,3 +58,91 @@ test "the deepest conditions don't overflow the stack" {
 }
 
 test "any text gets an answer or a message, without a panic" (text: Text) { _ = answer(text) }
+
+// Leaves are pushed, and the other cases join what's on top, so any list of these makes a tree.
+type Part =
+  | number(Int)
+  | name(u8)
+  | element
+  | stack
+  | negate
+  | deny
+  | compute(Operator)
+  | both
+  | either
+
+// From the loosest to the tightest.
+type Binding = either | both | comparison | sum | product | term
+
+data Written { expression: Expression, text: Text, binding: Binding = :term }
+
+// Adds parentheses only where they're needed.
+fn Written.within(self, loosest: Int) -> Text {
+  if Int(@binding) < loosest { "({@text})" } else { @text }
+}
+
+fn grow(edit trees: List<Written>, part: Part) {
+  names = [
+    Written { expression: :local(0, "p"), text: "p" },
+    Written { expression: :local(1, "q"), text: "q" },
+    Written { expression: :cell(0), text: "c" },
+    Written { expression: :stack(:number(0)), text: "top" },
+    Written { expression: :height, text: "height" },
+    Written { expression: :depth, text: "depth" },
+    Written { expression: :step, text: "step" },
+  ]
+  if part is :number(n) {
+    return trees.push(Written { expression: :number(n), text: "{n}" })
+  }
+
+  if part is :name(pick) { return trees.push(names[Int(pick) % names.size]) }
+  right = trees.pop() else names[0]
+  trees.push(match part {
+    :element => Written {
+      expression: :element(Array { name: "a", first_cell: 1, size: 2 }, right.expression),
+      text: "a[{right.text}]",
+    }
+    :stack => Written { expression: :stack(right.expression), text: "stack[{right.text}]" }
+    :negate => Written {
+      expression: :compute(:sub, :number(0), right.expression),
+      text: "- {right.within(Int(Binding.term))}",
+    }
+    :deny => Written {
+      expression: :compute(:eq, right.expression, :number(0)),
+      text: "not {right.within(Int(Binding.comparison))}",
+      binding: :comparison,
+    }
+    else => joined(trees.pop() else names[2], part, right)
+  })
+}
+
+// Operators group to the left, but comparisons don't chain.
+fn joined(left: Written, part: Part, right: Written) -> Written {
+  (a, b) = (left.expression, right.expression)
+  (expression, symbol, binding) = match part {
+    :compute(operator) =>
+      (Expression.compute(operator, a, b), operator.symbol, binding_of(operator))
+    :both => (Expression.both(a, b), "and", Binding.both)
+    else => (Expression.either(a, b), "or", Binding.either)
+  }
+
+  tighter = Int(binding) + 1
+  first = left.within(if binding is :comparison { tighter } else { Int(binding) })
+  Written { expression, text: "{first} {symbol} {right.within(tighter)}", binding }
+}
+
+table binding_of(operator: Operator) -> Binding {
+  :add or :sub         => :sum
+  :mul or :div or :mod => :product
+  else                 => :comparison
+}
+
+// Working a condition out is proved. This checks that it's the condition that was typed.
+test "any condition reads back as it was written" (parts: List<Part>) {
+  built = assemble(source.replace(",", "\n"))
+  var trees = List<Written>()
+  for part in parts.first_items(30) { grow(edit trees, part) }
+  for tree in trees {
+    expect parse(tree.text, built, 1).expression == tree.expression
+  }
+}
