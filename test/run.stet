@@ -67,10 +67,17 @@ fn main() {
     (" ", "Paused"),
     ("R", "step 0 of"),
   ])
-  debug(fullest.replace(",", "\n"), [
-    ("r", "the stack is full"),
-    ("\t\t\t\t\r", "step 99,990 of"),
-    ("u", "the stack is full"),
-    ("R", "This is the start"),
-  ])
+
+  // With the most locals too, each checkpoint is slow to copy, so that one counts less far.
+  spare = List.filled_by(255, slot => "v{slot}").join(" ")
+  with_locals =
+    fullest.replace("dive left", "dive left, local {spare}").replace("3000000", "200000")
+  for source in [fullest, with_locals[..]] {
+    debug(source.replace(",", "\n"), [
+      ("r", "the stack is full"),
+      ("\t\t\t\t\r", "step 99,990 of"),
+      ("u", "the stack is full"),
+      ("R", "This is the start"),
+    ])
+  }
 }
