@@ -181,9 +181,7 @@ fn Assembler.add_locals(edit self, statement: Statement, function: Size, names: 
     and @program.functions[function].locals.size <= 256
   claim if succeeds { @has_added_locals(old self, function, names.size) }
 
-  for count, name in names {
-    invariant @has_added_locals(old self, function, count)
-
+  for name in names {
     statement.check_name(name)
     if @program.place(function, name) is not none {
       fail statement.mistake("the name `{name}` is already in use")

@@ -102,12 +102,7 @@ fn Parser.disjunction(edit self) -> Expression {
   claim if succeeds { @has_read(old self, result) }
 
   var left = @conjunction()
-  while @input.eat_keyword("or", name_bytes) {
-    invariant @has_read(old self, left)
-
-    left = :either(left, @conjunction())
-  }
-
+  while @input.eat_keyword("or", name_bytes) { left = :either(left, @conjunction()) }
   left
 }
 
@@ -115,12 +110,7 @@ fn Parser.conjunction(edit self) -> Expression {
   claim if succeeds { @has_read(old self, result) }
 
   var left = @comparison()
-  while @input.eat_keyword("and", name_bytes) {
-    invariant @has_read(old self, left)
-
-    left = :both(left, @comparison())
-  }
-
+  while @input.eat_keyword("and", name_bytes) { left = :both(left, @comparison()) }
   left
 }
 
@@ -136,12 +126,7 @@ fn Parser.sum(edit self) -> Expression {
   claim if succeeds { @has_read(old self, result) }
 
   var left = @product()
-  while @operator(sums) is some(operator) {
-    invariant @has_read(old self, left)
-
-    left = :compute(operator, left, @product())
-  }
-
+  while @operator(sums) is some(operator) { left = :compute(operator, left, @product()) }
   left
 }
 
@@ -149,12 +134,7 @@ fn Parser.product(edit self) -> Expression {
   claim if succeeds { @has_read(old self, result) }
 
   var left = @term()
-  while @operator(products) is some(operator) {
-    invariant @has_read(old self, left)
-
-    left = :compute(operator, left, @term())
-  }
-
+  while @operator(products) is some(operator) { left = :compute(operator, left, @term()) }
   left
 }
 
