@@ -370,6 +370,25 @@ test "any keys go where they would on a recording of the run" (
   for action in actions { act(edit screen, edit model, action) }
 }
 
+// Generated keys seldom set a stop and then move past it.
+test "every two moves go where they should, with a breakpoint, a watch and a jump behind them" {
+  set_time_limit(120s)
+  moves: List<Action> = [
+    :step_on(1),
+    :step_back,
+    :run_on,
+    :run_back,
+    :go_to_start,
+    :go_to_end,
+    :enter(:frames, 0),
+    :come_back,
+  ]
+  before: List<Action> = [:toggle_breakpoint(17), :toggle_watch(0), :go_to_end, :enter(:output, 2)]
+  var screen = open(countdown)
+  var model = Model { states: samples.film(screen.app.program(), 999) }
+  for action in before + [each(moves), each(moves)] { act(edit screen, edit model, action) }
+}
+
 const countdown = """
   cell calls
   cell last = 9
