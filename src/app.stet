@@ -112,6 +112,7 @@ pub spec fn App.has_run(self, run: Run, from: Int) -> Bool {
 }
 
 pub fn App.start_run(edit self, run: Run) {
+  claim never panics except [out_of_time, "deep recursion"]
   claim @has_run(run, old @timeline.now.steps) and identical(@stops, old @stops)
 
   @run = run
