@@ -82,19 +82,37 @@ past 1,024 values on the stack, 256 frames or 10,000 lines of output. Memory has
 and a function up to 256 locals, counting its parameters.
 
 ## What's proved
-For every program, provided that the debugger itself doesn't panic:
-- However you come to a step, the whole machine is exactly as it was on going straight there.
-- A run goes to the nearest stop in its direction and passes none, and both directions have the same
-  stops. Those include each arrival at a plain breakpoint, and each step that changes a watched
-  cell's number. Working out a condition is only tested.
-- A fault changes nothing.
-- Every value on the stack, in a local, in memory or in the output knows the step and instruction
-  that made it, or else a cell that was declared with its number. Finding the selected value and
-  jumping there is only tested.
-- Each arithmetic operation or comparison gives the exact answer, and faults only if that doesn't
-  exist or doesn't fit. Giving it the right operands is only tested.
+These hold for every program that the assembler accepts. Each says where its proof stops.
 
-These are only tested: the assembler, what each instruction does, the screen and its keys, joining
-and pausing the slices of a long run, the machine's limits, and that a long run needs little memory.
-That a replayed step runs again, and that the assembled program's addresses and names are in range,
-are checked at run time.
+- **Going back.** However you come to a step, the whole machine is exactly as it was on going
+  straight there.
+- **Stops.** A run that you don't pause ends at the nearest stop in its direction, or else at the
+  start, the end or a fault, however long it is. One that you pause has passed no stop. Both
+  directions have the same stops, which are exactly these: each arrival at a breakpoint whose
+  condition is absent, true or has no answer, and each step that's about to change a watched cell's
+  number. A condition is worked out exactly. Reading its text, and putting a breakpoint or a watch
+  on the line or cell that you selected, are only tested.
+- **Instructions.** Each does just what the table above says, to just those operands, and arithmetic
+  is exact. It faults only in the cases listed, always does so then, and gives the right reason.
+  A fault changes nothing. src/meaning.stet is the table as the proofs read it. That a line of
+  source becomes the instruction that it spells is only tested.
+- **Enter and `u`.** Enter arrives just before the very step that made the selected value, opened
+  the selected frame or printed the selected `say`. For a number that was declared, it goes to
+  step 0 and selects the declaration. Whatever you do next, `u` returns to the moment and the row of
+  the latest jump that it hasn't yet undone. Each row has the number of the value that it leads to,
+  but its label is only tested.
+- **Limits.** The machine never has more than 1,024 stack values, 256 frames of 256 locals, 256 cells
+  or 10,000 lines of output. A run of any length keeps at most 456 checkpoints, which are copies of
+  the machine, and each jump that `u` hasn't undone holds on to those of its moment. A run goes in
+  slices of at most 200,000 steps, and each slice ends. Bytes and seconds aren't proved, and nor is
+  how far a move back has to replay.
+- **Panics.** The assembler can't panic on any text, and every address and name that it gives out is
+  in range. Stepping, running, Enter and `u` can't panic either, with two exceptions. A step count
+  past 2^56, which is decades of running, is checked at run time. That a condition is too short to
+  overflow the debugger's own stack is only tested. The proofs suppose that memory doesn't run out.
+
+The proofs end at the methods in src/app.stet. These are only tested: which key calls which method,
+that a long run is continued until a key pauses it, all that's drawn or put into words, that the
+assembler accepts every correct program, and reading the file. Indexes in that code, and in the code
+that reads a condition, are checked at run time. Memory was measured by hand: the fullest machine
+took about 360 MB after a minute's run, and a small program takes 3 MB.
