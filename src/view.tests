@@ -9,6 +9,9 @@ const right = "\x1b[C"
 const left = "\x1b[D"
 const home = "\x1b[H"
 
+// Columns and rows count from 1.
+fn click(column: Int, row: Int) -> Text { "\x1b[<0;{column};{row}M\x1b[<0;{column};{row}m" }
+
 type Screen { app: App, session: ui.Session }
 
 fn open(source: Str) -> Screen {
@@ -236,7 +239,13 @@ test "a long line of output wraps, so that its number is seen" {
 test "a click selects a line of code" {
   var screen = open(average)
   _ = screen.press("")
-  expect shows(screen.press("\x1b[<0;10;12M\x1b[<0;10;12mb"), "●10 load total")
+  expect shows(screen.press(click(10, 12) + "b"), "●10 load total")
+}
+
+test "a value that's clicked is described, in place of the reply to the last key" {
+  var screen = open(average)
+  expect shows(screen.press("r\t\r"), "This instruction makes 62.")
+  expect shows(screen.press(click(45, 4)), "311 was made on line 26")
 }
 
 test "each fault is put in the program's own terms" {
