@@ -248,6 +248,21 @@ test "a value that's clicked is described, in place of the reply to the last key
   expect shows(screen.press(click(45, 4)), "311 was made on line 26")
 }
 
+fn Screen.selection(self) -> (Text?, Size, [Size; 4]) {
+  (@session.focused_name(), @app.cursor, @app.selected)
+}
+
+test "whatever the mouse selects, the screen is as if keys had selected it" {
+  var screen = open(average)
+  _ = screen.press(each("r\t\r", "r\r", "rww", "ru"))
+  before = screen.selection()
+  (column, row) = (each(10, 45, 65), each(3, 4, 9, 13, 14))
+  text = screen.press(each(click(column, row), "\x1b[<65;{column};{row}M"))  // or the wheel
+
+  // `x` does nothing of its own.
+  expect screen.selection() == before or screen.press("x") == text
+}
+
 test "each fault is put in the program's own terms" {
   (lines, expected) = each(
     ("push 1, add", "it needs 2 values, and main has 1 on the stack."),
