@@ -34,8 +34,8 @@ pub type App {
   pub readonly cursor: Size = 0,
   pub first_line: Size = 0,
   // The row that's selected in each Pane.
-  pub selected: [Size; 4] = [0; 4],
-  // The reply to the last key.
+  pub readonly selected: [Size; 4] = [0; 4],
+  // The reply to the last key, until something else is selected.
   pub notice: Text = "",
   pub draft: Draft? = none,
   pub shows_help: Bool = false,
@@ -65,6 +65,12 @@ pub fn App.row(self, pane: Pane, index: Size) -> Row { panes.row(pane, index, @p
 
 pub fn App.move_cursor(edit self, lines: Int) {
   @cursor = (@cursor + lines).clamp(0, @program().source.size - 1)
+  @notice.clear()
+}
+
+pub fn App.select(edit self, pane: Pane, row: Size) {
+  @selected[Int(pane)] = row
+  @notice.clear()
 }
 
 pub fn App.step_forward(edit self) {

@@ -26,6 +26,8 @@ pub fn show(edit app: App) {
     was_running
   })
 
+  // A click can move the focus without selecting another row.
+  if ui.is_clicked() { app.notice.clear() }
   if app.run is not none and ui.every("run", 1ms) { app.continue_run() }
 
   header(app)
@@ -99,10 +101,12 @@ fn value_pane(edit app: App, pane: Pane) {
     () => {
       count = panes.row_count(pane, app.now())
       if count == 0 { ui.label(pane.when_empty, style: muted) }
-      app.selected[Int(pane)] = ui.list(pane.name, count, app.selected[Int(pane)], index => {
+      selected = ui.list(pane.name, count, app.selected[Int(pane)], index => {
         is_watched = pane is :memory and app.stops.watched_cells.has(index)
         value_row(pane, app.row(pane, index), is_watched)
       })
+
+      if selected != app.selected[Int(pane)] { app.select(pane, selected) }
 
       // The operands are on the stack, and one of them is likely to be traced next.
       if ui.is_pressed(:enter) and app.jump_to_origin(pane) { ui.focus(Pane.stack.name) }
