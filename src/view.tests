@@ -236,6 +236,11 @@ test "a long line of output wraps, so that its number is seen" {
   expect shows(screen.press("\t\t\t\t\r"), "5▶ add")
 }
 
+test "a row that's too wide for its pane still has its name and its number" {
+  var screen = open("array temperatures[2] = 1000 1001\nfunc main\nend")
+  expect shows(screen.press(""), "│temperatures[1] │") and shows(screen.press(""), " 1001 │")
+}
+
 test "a click selects a line of code" {
   var screen = open(average)
   _ = screen.press("")
