@@ -241,6 +241,51 @@ test "a row that's too wide for its pane still has its name and its number" {
   expect shows(screen.press(""), "│temperatures[1] │") and shows(screen.press(""), " 1001 │")
 }
 
+// All the text in a pane, with no spaces, so that it doesn't matter where a row wraps.
+fn pane_text(screen: Str, pane: Pane) -> Text {
+  lines = screen.lines()
+  top = lines.find_where(line => line.contains("╭ {pane.title}")) else panic("it's drawn")
+  var text = ""
+  for line in lines[top + 1..] {
+    if line.contains("╰") { break }
+    panes_across = line.replace("┃", "│").split_text("││").map(part => "{part}")
+    text.add(panes_across[1 + Int(pane) % 2])
+  }
+
+  text.replace(" ", "").replace("│", "")
+}
+
+test "no name or number is cut short, in any pane" (
+  letters: u8,
+  number: Int,
+  digits_less: u8,
+  extra_columns: u8,
+  has_scroll_bar: Bool,
+) {
+  name = "n".repeat(1 + Int(letters) % 30)
+  shown = number / 10.pow(Int(digits_less) % 19)
+  size = if has_scroll_bar { 99 } else { 1 }
+  var screen = open("""
+    array a{name}[{size}] = {shown}
+    func main
+      push {shown}
+      call {name}
+    end
+    func {name} {name}
+      load {name}
+      dup
+      print "{name}"
+      halt
+    end
+    """)
+  screen.session.resize((70 + Int(extra_columns) % 50, 24))
+  text = screen.press("eww")
+  expect pane_text(text, :stack) == "top{shown}"
+  expect pane_text(text, :frames) == "{name}←line4{name}{shown}main"
+  expect pane_text(text, :memory).starts_with("●a{name}[0]{shown}")
+  expect pane_text(text, :output) == "{name}{shown}"
+}
+
 test "a click selects a line of code" {
   var screen = open(average)
   _ = screen.press("")
