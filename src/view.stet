@@ -99,14 +99,7 @@ fn value_pane(edit app: App, pane: Pane) {
     width: :weighted(if pane is :frames | :output { 11 } else { 9 }),
     height: :fill,
     () => {
-      count = panes.row_count(pane, app.now())
-      if count == 0 { ui.label(pane.when_empty, style: muted) }
-      selected = ui.list(pane.name, count, app.selected[Int(pane)], index => {
-        is_watched = pane is :memory and app.stops.watched_cells.has(index)
-        value_row(pane, app.row(pane, index), is_watched)
-      })
-
-      if selected != app.selected[Int(pane)] { app.select(pane, selected) }
+      ui.with_size((columns, _) => value_list(edit app, pane, columns))
 
       // The operands are on the stack, and one of them is likely to be traced next.
       if ui.is_pressed(:enter) and app.jump_to_origin(pane) { ui.focus(Pane.stack.name) }
@@ -115,17 +108,47 @@ fn value_pane(edit app: App, pane: Pane) {
   )
 }
 
-fn value_row(pane: Pane, row: Row, is_watched: Bool) {
+fn value_list(edit app: App, pane: Pane, columns: Size) {
+  count = panes.row_count(pane, app.now())
+  if count == 0 { ui.label(pane.when_empty, style: muted) }
+  selected = ui.list(pane.name, count, app.selected[Int(pane)], index => {
+    is_watched = pane is :memory and app.stops.watched_cells.has(index)
+    value_row(pane, app.row(pane, index), is_watched, columns - 1)  // A scroll bar may take one.
+  })
+
+  if selected != app.selected[Int(pane)] { app.select(pane, selected) }
+}
+
+// A row that's wider than `room` wraps, with its number below its label.
+fn value_row(pane: Pane, row: Row, is_watched: Bool, room: Int) {
   number = if row.number is some(shown) { "{shown}" } else { "" }
-  if pane is :output {
+  if pane is :output and number.size <= room {
     return ui.text(if row.label.is_empty() { number } else { "{row.label} {number}" })
   }
 
-  ui.row(gap: if number.is_empty() { 0 } else { 1 }, style: Style { dim: row.is_suspended }, () => {
-    if is_watched { ui.label("●", style: Style { color: :red }) }
-    ui.label(row.label, width: :fill)
-    ui.label(number)
+  mark = if is_watched { "● " } else { "" }
+  is_one_line = tui.display_width("{mark}{row.label} {number}") <= room
+  ui.column(style: Style { dim: row.is_suspended }, () => {
+    if not row.label.is_empty() {
+      ui.row(() => {
+        ui.label(mark, style: Style { color: :red })
+        ui.text(row.label, width: :fill)
+        if is_one_line { ui.label(number) }
+      })
+    }
+
+    if not is_one_line { number_lines(number, room) }
   })
+}
+
+// Each break is marked on both sides, since the rest of the number may be scrolled out of sight.
+fn number_lines(number: Str, room: Int) {
+  digits = if number.size <= room { max(room, 1) } else { max(room - 2, 1) }
+  for start in 0..number.size by digits {
+    end = min(start + digits, number.size)
+    (before, after) = (if start > 0 { "…" } else { "" }, if end < number.size { "…" } else { "" })
+    ui.label("{before}{number[start..end]}{after}", align: :right)
+  }
 }
 
 // While it isn't running, this depends only on the moment, and not on how the user came to it.

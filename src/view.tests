@@ -241,7 +241,16 @@ test "a row that's too wide for its pane still has its name and its number" {
   expect shows(screen.press(""), "│temperatures[1] │") and shows(screen.press(""), " 1001 │")
 }
 
-// All the text in a pane, with no spaces, so that it doesn't matter where a row wraps.
+test "a part of a number never looks like all of it" {
+  var screen = open(factorial)
+  text = screen.press("r")
+  expect shows(text, " 2432902008176… │") and shows(text, " …640000 │")
+  screen.session.resize((60, 24))
+  expect shows(screen.press(""), "│ 243290200817…") and shows(screen.press(""), " …6640000┃")
+}
+
+// All the text in a pane, with no spaces or marks of a break, so that it doesn't matter where a row
+// wraps.
 fn pane_text(screen: Str, pane: Pane) -> Text {
   lines = screen.lines()
   top = lines.find_where(line => line.contains("╭ {pane.title}")) else panic("it's drawn")
@@ -252,7 +261,7 @@ fn pane_text(screen: Str, pane: Pane) -> Text {
     text.add(panes_across[1 + Int(pane) % 2])
   }
 
-  text.replace(" ", "").replace("│", "")
+  text.replace(" ", "").replace("│", "").replace("……", "")
 }
 
 test "no name or number is cut short, in any pane" (
