@@ -24,6 +24,12 @@ fn Screen.press(edit self, keys: Str) -> Text {
   @session.render((edit provider) => with ui.View = edit provider { show(edit @app) }).text()
 }
 
+// Lets one more slice of a long move run.
+fn Screen.wait(edit self) -> Text {
+  @session.advance(1ms)
+  @press("")
+}
+
 // Spaces are squeezed, so that a test needn't know how wide a pane is.
 fn shows(screen: Str, text: Str) -> Bool { screen.words().list().join(" ").contains(text) }
 
@@ -133,6 +139,30 @@ test "a program that never ends can be paused, and run back to its start" {
   expect shows(screen.press("R"), "Running backward")
   screen.session.advance(1ms)
   expect shows(screen.press(""), "step 0 of 400,000") and screen.app.run is none
+}
+
+// Runs for 5,000,000 steps, and selects a cell whose number was made at step 400,000. By then
+// there's no checkpoint before that step.
+fn long_after() -> Screen {
+  lines = """
+    cell answer, cell n, func main
+    count: load n, push 1, add, dup, store n, push 50000, lt, jnz count
+    push 42, store answer
+    spin: jump spin, end
+    """
+  var screen = open(lines.replace(",", "\n"))
+  _ = screen.press("wr")
+  for _ in 1..25 { _ = screen.wait() }
+  expect shows(screen.press(" "), "step 5,000,000 of")
+  screen
+}
+
+test "a jump far back can be paused, and then it hasn't happened" {
+  var screen = long_after()
+  expect shows(screen.press("\r"), "Any key pauses.")
+  text = screen.press(" ")
+  expect shows(text, "Paused.") and shows(text, "step 5,000,000 of")
+  expect shows(screen.press("u"), "There's no jump to return from.")
 }
 
 test "a conditional breakpoint stops only when it's true" {
