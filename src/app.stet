@@ -6,7 +6,7 @@ import ./meaning { can_step }
 import ./panes { Pane, Row, Subject }
 import ./program { Program }
 import ./stops { Breakpoint, Stops }
-import ./timeline { Timeline, is_stop, state_after, stays_open }
+import ./timeline { Budget, Timeline, is_stop, state_after, stays_open }
 import ./wording
 
 part proofs/app
@@ -28,6 +28,7 @@ pub type App {
   pub readonly timeline: Timeline,
   pub readonly stops: Stops = Stops {},
   pub readonly run: Run? = none,
+  budget: Budget = slice_steps,
   // The furthest step that has been reached.
   pub readonly furthest: Size = 0,
   // The line that's selected in the code, and the first that's in view.
@@ -46,6 +47,8 @@ pub type App {
   claim every method { identical(@timeline.program, old @timeline.program) }
   // Whatever else the user does after a jump, the way back is kept.
   claim every method except [jump_to_origin, return_from_origin] { identical(@trail, old @trail) }
+  // However long the program has run, nothing keeps the keys waiting for more than a few slices.
+  claim every method { Machine.step.calls.size <= 3 * @budget }
 
 pub fn App.new(title: Str, take program: Program) -> App {
   proved require program.is_valid()
@@ -140,9 +143,9 @@ pub fn App.continue_run(edit self) {
 
   run = @run else return
   outcome = match run {
-    :forward => @timeline.run_forward(@stops, slice_steps)
-    :backward => @timeline.run_backward(@stops, slice_steps)
-    :to_end => @timeline.run_forward(Stops {}, slice_steps)
+    :forward => @timeline.run_forward(@stops, @budget)
+    :backward => @timeline.run_backward(@stops, @budget)
+    :to_end => @timeline.run_forward(Stops {}, @budget)
   }
 
   if outcome is not :unfinished { @run = none }

@@ -93,6 +93,9 @@ fn is_worth_keeping(mark: Size, now: Size) -> Bool {
   (now - mark) / checkpoint_life < (mark & -mark)
 }
 
+// A move is made in slices of at most this many steps, so that the screen stays alive.
+pub type Budget = Int where 1 <= it <= 200_000
+
 pub fn Timeline.go_back_to(edit self, step: Size) {
   require step <= @now.steps
   claim terminates
