@@ -29,6 +29,7 @@
 - `b` or `c` on a line with no instruction acts on the next instruction below it.
 - `Enter` on a value that was declared, and never made, goes to step 0 and selects the declaration.
 - Going back replays from a checkpoint, and old checkpoints are sparse. So after a very long run, a
-  move far back can hold the keys up for about an eighth of the time that those steps took to run.
+  move far back can take about an eighth of the time that those steps took to run. Any key pauses
+  it, and a paused `←` or `Enter` hasn't happened. Clicking another value gives up an `Enter` too.
 - A program with a mistake isn't opened. One mistake is printed with its line, and the
   exit code is 1. A local can't have a cell's name, and a label belongs to its function.

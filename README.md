@@ -24,7 +24,7 @@ machine just before that instruction acts.
 | Key | What it does |
 |-|-|
 | `→` `←` | Step forward, or back |
-| `r` `R` | Run forward, or backward, to a breakpoint or a watch. Any key pauses a long run |
+| `r` `R` | Run forward, or backward, to a breakpoint or a watch. Any key pauses a long move |
 | `s` `e` | Go to the start, or to the end, passing every stop |
 | `Tab` `↑` `↓` | Select a pane and a row. The mouse works too |
 | `Enter` | Go to the instruction that made the selected value, frame or line of output |
@@ -103,16 +103,17 @@ These hold for every program that the assembler accepts. Each says where its pro
   but its label is only tested.
 - **Limits.** The machine never has more than 1,024 stack values, 256 frames of 256 locals, 256 cells
   or 10,000 lines of output. A run of any length keeps at most 456 checkpoints, which are copies of
-  the machine, and each jump that `u` hasn't undone holds on to those of its moment. A run goes in
-  slices of at most 200,000 steps, and each slice ends. Bytes and seconds aren't proved, and nor is
-  how far a move back has to replay.
+  the machine, and each jump that `u` hasn't undone holds on to those of its moment.
+- **Waiting.** A long move goes in slices, and can be paused between them. However long the program
+  has run, a slice runs at most 600,000 instructions, counting those that it replays to go back.
+  Left alone, `←` and Enter always arrive.
 - **Panics.** The assembler can't panic on any text, and every address and name that it gives out is
   in range. Stepping, running, Enter and `u` can't panic either, with two exceptions. A step count
   past 2^56, which is decades of running, is checked at run time. That a condition is too short to
   overflow the debugger's own stack is only tested. The proofs suppose that memory doesn't run out.
 
 The proofs end at the methods in src/app.stet. These are only tested: which key calls which method,
-that a long run is continued until a key pauses it, all that's drawn or put into words, that the
+that a long move is continued until a key pauses it, all that's drawn or put into words, that the
 assembler accepts every correct program, and reading the file. Indexes in that code, and in the code
-that reads a condition, are checked at run time. Memory was measured by hand: the fullest machine
-took about 360 MB after a minute's run, and a small program takes 3 MB.
+that reads a condition, are checked at run time. Bytes and seconds aren't proved. Measured by hand,
+the fullest machine took about 360 MB after a minute's run, and a small program takes 3 MB.

@@ -6,16 +6,19 @@ import ./meaning { can_step }
 import ./panes { Pane, Row, Subject }
 import ./program { Program }
 import ./stops { Breakpoint, Stops }
-import ./timeline { Budget, Timeline, is_stop, state_after, stays_open }
+import ./timeline { Budget, Replay, Timeline, is_stop, state_after, stays_open }
 import ./wording
 
 part proofs/app
 
-// A run takes this many steps between two looks at the keyboard, which is a few milliseconds.
+// A slice of a move takes this many steps, which is a few milliseconds.
 const slice_steps = 200_000
 
 // `to_end` passes every stop.
 pub type Run = forward | backward | to_end
+
+// These can take more than one slice. Until a step back or a jump arrives, it has changed nothing.
+pub type Move = run(Run) | step_back | jump_to_origin(Pane)
 
 // A condition that's being typed, for the breakpoint at `address`.
 pub data Draft { address: Size, text: Text, problem: Text = "" }
@@ -27,8 +30,10 @@ pub type App {
   pub readonly title: Text,
   pub readonly timeline: Timeline,
   pub readonly stops: Stops = Stops {},
-  pub readonly run: Run? = none,
-  budget: Budget = slice_steps,
+  // The move that's under way, whose method has to be called again.
+  pub readonly move: Move? = none,
+  replay: Replay = Replay(),
+  budget: Budget,
   // The furthest step that has been reached.
   pub readonly furthest: Size = 0,
   // The line that's selected in the code, and the first that's in view.
@@ -42,7 +47,7 @@ pub type App {
   pub shows_help: Bool = false,
   trail: List<Bookmark> = [],
 }
-  claim @stops.fits(@timeline.program.value)
+  claim @stops.fits(@timeline.program.value) and @replay.is_of(@timeline.program)
   claim every bookmark in @trail { identical(bookmark.timeline.program, @timeline.program) }
   claim every method { identical(@timeline.program, old @timeline.program) }
   // Whatever else the user does after a jump, the way back is kept.
@@ -50,10 +55,10 @@ pub type App {
   // However long the program has run, nothing keeps the keys waiting for more than a few slices.
   claim every method { Machine.step.calls.size <= 3 * @budget }
 
-pub fn App.new(title: Str, take program: Program) -> App {
+pub fn App.new(title: Str, take program: Program, budget: Budget = slice_steps) -> App {
   proved require program.is_valid()
 
-  var app = App { title, timeline: Timeline.new(program) }
+  var app = App { title, timeline: Timeline.new(program), budget }
   app.follow()
   app
 }
@@ -72,6 +77,10 @@ pub fn App.move_cursor(edit self, lines: Int) {
 }
 
 pub fn App.select(edit self, pane: Pane, row: Size) {
+  // A jump that's under way never goes on toward some other value.
+  claim @move is not some(:jump_to_origin(_))
+
+  if @move is some(:jump_to_origin(_)) { @pause() }
   @selected[Int(pane)] = row
   @notice.clear()
 }
@@ -87,17 +96,34 @@ pub fn App.step_forward(edit self) {
 
 pub fn App.step_back(edit self) {
   claim never panics except [out_of_time]
-  claim @now().steps == max((old self).now().steps - 1, 0)
+  spec goal = max((old self).now().steps - 1, 0)
+  claim if @move is none { @now().steps == goal } else { @is_nearer(old self, :step_back, goal) }
 
-  if not @timeline.step_back() { @notice = "This is the start of the program." }
-  @follow()
+  if @now().steps == 0 { @notice = "This is the start of the program." }
+  _ = @go_back_to(max(@now().steps - 1, 0), :step_back)
+}
+
+// The move is still under way. Nothing has changed but its replay, which has got nearer to `step`.
+pub spec fn App.is_nearer(self, before: App, move: Move, step: Int) -> Bool {
+  @move == move
+    and identical(@timeline, before.timeline)
+    and @selected == before.selected
+    and 0 < @replay.steps_to(step) < before.replay.steps_to(step)
+}
+
+// Returns false if that needs another slice, and then leaves `move` under way.
+fn App.go_back_to(edit self, step: Size, move: Move) -> Bool {
+  has_arrived = @timeline.go_back_to(step, edit @replay, @budget)
+  @move = if has_arrived { none } else { move }
+  if has_arrived { @follow() }
+  has_arrived
 }
 
 pub fn App.go_to_start(edit self) {
-  claim never panics except [out_of_time]
+  claim never panics
   claim @now().steps == 0
 
-  @timeline.go_back_to(0)
+  @timeline.rewind(0)
   @follow()
 }
 
@@ -113,10 +139,10 @@ pub spec fn App.has_run(self, run: Run, from: Int) -> Bool {
 
   (if run is :backward { to <= from } else { to >= from })
     and (every step in (min(from, to) + 1)..max(from, to) { not @stops_at(run, step) })
-    and if @run is none {
+    and if @move is none {
       (to != from and @stops_at(run, to)) or is_at_edge
     } else {
-      @run == run and to != from and not @stops_at(run, to)
+      @move == :run(run) and (to == from or not @stops_at(run, to))
     }
 }
 
@@ -124,7 +150,7 @@ pub fn App.start_run(edit self, run: Run) {
   claim never panics except [out_of_time, "deep recursion"]
   claim @has_run(run, old @timeline.now.steps) and identical(@stops, old @stops)
 
-  @run = run
+  @move = :run(run)
   @continue_run()
 }
 
@@ -132,31 +158,37 @@ pub fn App.continue_run(edit self) {
   claim terminates
   claim never panics except [out_of_time, "deep recursion"]
   claim identical(@stops, old @stops)
-  claim if old @run is some(going) {
+  claim if old @move is some(:run(going)) {
     @has_run(going, old @timeline.now.steps)
   } else {
     identical(self, old self)
   }
 
-  // The keyboard is looked at again after this many steps at most, not counting any replay.
   claim (@timeline.now.steps - old @timeline.now.steps).abs() <= 200_000
 
-  run = @run else return
+  // Each slice gets somewhere.
+  claim if @move is some(:run(_)) and @timeline.now.steps == old @timeline.now.steps {
+    goal = max(@timeline.now.steps - @budget, 0)
+    @move == :run(:backward) and 0 < @replay.steps_to(goal) < (old @replay).steps_to(goal)
+  }
+
+  some(:run(run)) = @move else return
   outcome = match run {
     :forward => @timeline.run_forward(@stops, @budget)
-    :backward => @timeline.run_backward(@stops, @budget)
+    :backward => @timeline.run_backward(@stops, edit @replay, @budget)
     :to_end => @timeline.run_forward(Stops {}, @budget)
   }
 
-  if outcome is not :unfinished { @run = none }
+  if outcome is not :unfinished { @move = none }
   if outcome is :at_edge and run is :backward { @notice = "This is the start of the program." }
   @follow()
 }
 
 pub fn App.pause(edit self) {
-  claim @run is none and identical(@timeline, old @timeline)
+  claim @move is none and identical(@timeline, old @timeline)
 
-  @run = none
+  @move = none
+  @replay = Replay()
   @notice = "Paused."
 }
 
@@ -251,27 +283,39 @@ pub spec fn App.is_at_origin(self, subject: Subject, later: Machine) -> Bool {
   }
 }
 
+// The trail has one more bookmark, which is of `before` and its selection in this pane.
+pub spec fn App.has_marked(self, before: App, pane: Pane) -> Bool {
+  @trail.last() is some(mark)
+    and identical(@trail, before.trail + [mark])
+    and identical(mark.timeline.value, before.timeline)
+    and mark.pane == pane
+    and mark.row == before.selected[Int(pane)]
+}
+
+// The step that a jump is headed for.
+pub spec fn origin_step(subject: Subject, machine: Machine) -> Int {
+  match subject {
+    :value(value) => if value.origin is :made(execution) { execution.step } else { 0 }
+    :frame(depth) => machine.frames.get(depth)?.call?.step else 0
+    :said(line) => machine.output.get(line)?.printed.step else 0
+    :nothing => 0
+  }
+}
+
 // Goes back to just before the selected value was made, when its operands are still on the stack.
-// Returns false if there's nowhere to go.
+// Returns false if there's nowhere to go, or it needs another slice.
 pub fn App.jump_to_origin(edit self, pane: Pane) -> Bool {
   spec subject = (old self).selected_subject(pane)
   claim never panics except [out_of_time]
-  claim result == (subject is not :nothing)
   claim if result {
-    @is_at_origin(subject, old @timeline.now)
+    @move is none and @is_at_origin(subject, old @timeline.now)
+  } else if subject is :nothing {
+    identical(@timeline, old @timeline) and @move == old @move
   } else {
-    identical(@timeline, old @timeline)
+    @is_nearer(old self, :jump_to_origin(pane), origin_step(subject, old @timeline.now))
   }
 
-  claim if result {
-    @trail.last() is some(mark)
-      and identical(@trail, old @trail + [mark])
-      and identical(mark.timeline.value, old @timeline)
-      and mark.pane == pane
-      and mark.row == (old @selected)[Int(pane)]
-  } else {
-    identical(@trail, old @trail)
-  }
+  claim if result { @has_marked(old self, pane) } else { identical(@trail, old @trail) }
 
   spec (code, now) = (@timeline.program.value, @timeline.now)
   proof {
@@ -289,16 +333,13 @@ pub fn App.jump_to_origin(edit self, pane: Pane) -> Bool {
     return false
   }
 
-  @trail.push(Bookmark { timeline: Frozen.of(@timeline), pane, row: @selected[Int(pane)] })
+  bookmark = Bookmark { timeline: Frozen.of(@timeline), pane, row: @selected[Int(pane)] }
+  step = if origin is :made(execution) { execution.step } else { 0 }
+  if not @go_back_to(step, :jump_to_origin(pane)) { return false }
+  @trail.push(bookmark)
   match origin {
-    :made(execution) => {
-      @timeline.go_back_to(execution.step)
-      @follow()
-      @notice = "This instruction makes {wording.subject(row)}. Press u to return."
-    }
+    :made(_) => @notice = "This instruction makes {wording.subject(row)}. Press u to return."
     :declared(cell) => {
-      @timeline.go_back_to(0)
-      @follow()
       @cursor = @program().cells[cell].line
       @notice = "Line {@cursor + 1} declares {wording.subject(row)}. Press u to return."
     }

@@ -7,7 +7,7 @@ import ./stops { Stops }
 
 part proofs/timeline
 
-// The steps between two recent checkpoints. Stepping back replays fewer than this.
+// The steps between two recent checkpoints. Stepping back seldom replays more.
 pub type Spacing = Int where 1 <= it <= 1 << 20
 
 // A checkpoint is dropped once it's this many times older than the gap that it would leave.
@@ -72,6 +72,7 @@ pub fn Timeline.step_forward(edit self) -> Bool {
   claim if result { @now.steps == old @now.steps + 1 } else { @now == old @now }
   claim result == (state_after(@program.value, old @now.steps + 1) is not none)
   claim result == can_step(@program.value, old @now)
+  claim Machine.step.calls.size <= 1
 
   @now.step(@program.value) catch _ { return false }
   if @now.steps % @spacing == 0 {
@@ -96,11 +97,58 @@ fn is_worth_keeping(mark: Size, now: Size) -> Bool {
 // A move is made in slices of at most this many steps, so that the screen stays alive.
 pub type Budget = Int where 1 <= it <= 200_000
 
-pub fn Timeline.go_back_to(edit self, step: Size) {
+// A move back may have any number of steps to replay. That's done on a copy of the timeline, which
+// waits here between slices, so dropping it gives the move up.
+pub type Replay { timeline: Timeline? }
+
+pub fn Replay.new() -> Replay { Replay { timeline: none } }
+
+pub spec fn Replay.is_of(self, program: Frozen<Program>) -> Bool {
+  @timeline is not some(partway) or identical(partway.program, program)
+}
+
+// It's at most this far from arriving.
+pub spec fn Replay.steps_to(self, step: Int) -> Int {
+  if @timeline is some(partway) and partway.now.steps <= step {
+    step - partway.now.steps
+  } else {
+    step + 1
+  }
+}
+
+// Returns false, and stays where it is, if the replay needs another slice.
+pub fn Timeline.go_back_to(edit self, step: Size, edit replay: Replay, budget: Budget) -> Bool {
   require step <= @now.steps
+  proved require replay.is_of(@program)
   claim terminates
   claim never panics except [out_of_time]
-  claim identical(@program, old @program) and @now.steps == step
+  claim Machine.step.calls.size <= budget
+  claim identical(@program, old @program) and replay.is_of(@program)
+  claim if result {
+    @now.steps == step
+  } else {
+    identical(self, old self) and 0 < replay.steps_to(step) < (old replay).steps_to(step)
+  }
+
+  var partway = replay.timeline.take() else self
+  if partway.now.steps > step { partway.rewind(step) }
+  reach = min(step, partway.now.steps + budget)
+  proof passes_every_step(@program.value, reach, @now.steps)
+  partway.replay_to(reach)
+  if reach < step {
+    replay.timeline = partway
+    return false
+  }
+
+  self = partway
+  true
+}
+
+// Restores the latest checkpoint that isn't after `step`.
+pub fn Timeline.rewind(edit self, step: Size) {
+  claim never panics
+  claim Machine.step never called
+  claim identical(@program, old @program) and @now.steps <= step
 
   @checkpoints.retain(checkpoint => checkpoint.steps <= step)
   @now = if @checkpoints.last() is some(latest) {
@@ -108,27 +156,26 @@ pub fn Timeline.go_back_to(edit self, step: Size) {
   } else {
     Machine.new(@program.value)
   }
+}
+
+fn Timeline.replay_to(edit self, step: Size) {
+  proved require 0 <= step - @now.steps <= 200_000 and state_after(@program.value, step) is not none
+  claim terminates
+  claim never panics except [out_of_time]
+  claim Machine.step.calls.size <= step - old @now.steps
+  claim identical(@program, old @program) and @now.steps == step
 
   while @now.steps < step {
-    invariant identical(@program, old @program) and @now.steps <= step
+    invariant identical(@program, old @program) and old @now.steps <= @now.steps <= step
+    invariant Machine.step.calls.size <= @now.steps - old @now.steps
 
-    proof passes_every_step(@program.value, @now.steps + 1, old @now.steps)
-    @replay_step()
+    proof passes_every_step(@program.value, @now.steps + 1, step)
+    if not @step_forward() { panic("a step that ran before has to run again") }
   }
 }
 
-// Returns false at the start.
-pub fn Timeline.step_back(edit self) -> Bool {
-  claim never panics except [out_of_time]
-  claim identical(@program, old @program) and @now.steps == max(old @now.steps - 1, 0)
-
-  if @now.steps == 0 { return false }
-  @go_back_to(@now.steps - 1)
-  true
-}
-
-// A run is done in slices, so that the screen stays alive. `unfinished` asks for another slice, and
-// `at_edge` means that the run has reached the start, the end or a fault.
+// `unfinished` asks for another slice, and `at_edge` means that the run has reached the start, the
+// end or a fault.
 pub type Outcome = stopped | at_edge | unfinished
 
 // Both directions are claimed to stop at exactly these steps.
@@ -140,10 +187,11 @@ pub spec fn is_stop(program: Program, stops: Stops, step: Int) -> Bool {
 }
 
 // Goes to the next moment that's a stop, if that's within `budget` steps.
-pub fn Timeline.run_forward(edit self, stops: Stops, budget: Size) -> Outcome {
+pub fn Timeline.run_forward(edit self, stops: Stops, budget: Budget) -> Outcome {
   proved require stops.fits(@program.value)
   claim terminates
   claim never panics except [out_of_time, "deep recursion"]
+  claim Machine.step.calls.size <= budget
   claim identical(@program, old @program) and 0 <= @now.steps - old @now.steps <= budget
   claim every step in (old @now.steps + 1)..@now.steps { not is_stop(@program.value, stops, step) }
   claim (result is :stopped)
@@ -156,6 +204,7 @@ pub fn Timeline.run_forward(edit self, stops: Stops, budget: Size) -> Outcome {
 
   for taken in 0..budget {
     invariant identical(@program, old @program) and @now.steps == old @now.steps + taken
+    invariant Machine.step.calls.size <= taken
     invariant every step in (old @now.steps + 1)..=@now.steps {
       not is_stop(@program.value, stops, step)
     }
@@ -168,10 +217,17 @@ pub fn Timeline.run_forward(edit self, stops: Stops, budget: Size) -> Outcome {
 }
 
 // Goes to the last earlier moment that's a stop, if that's within `budget` steps.
-pub fn Timeline.run_backward(edit self, stops: Stops, budget: Size) -> Outcome {
-  proved require stops.fits(@program.value)
+pub fn Timeline.run_backward(
+  edit self,
+  stops: Stops,
+  edit replay: Replay,
+  budget: Budget,
+) -> Outcome {
+  proved require stops.fits(@program.value) and replay.is_of(@program)
   claim terminates
   claim never panics except [out_of_time, "deep recursion"]
+  claim Machine.step.calls.size <= 3 * budget
+  claim replay.is_of(@program)
   claim identical(@program, old @program) and 0 <= old @now.steps - @now.steps <= budget
   claim every step in (@now.steps + 1)..(old @now.steps) {
     not is_stop(@program.value, stops, step)
@@ -180,34 +236,49 @@ pub fn Timeline.run_backward(edit self, stops: Stops, budget: Size) -> Outcome {
   claim (result is :stopped)
     == (@now.steps < old @now.steps and is_stop(@program.value, stops, @now.steps))
   claim if result is :at_edge { @now.steps == 0 }
-  claim if result is :unfinished { @now.steps == old @now.steps - budget }
+  claim if result is :unfinished and @now.steps != old @now.steps - budget {
+    goal = max(@now.steps - budget, 0)
+    identical(self, old self) and 0 < replay.steps_to(goal) < (old replay).steps_to(goal)
+  }
 
   end = @now.steps
   start = max(end - budget, 0)
-  @go_back_to(start)
-  var latest: Size? = none
-  while @now.steps < end {
-    invariant identical(@program, old @program) and start <= @now.steps <= end
-    invariant if latest is some(found) {
-      start <= found < @now.steps and is_stop(@program.value, stops, found)
-    }
-
-    invariant every step in (if latest is some(found) { found + 1 } else { start })..@now.steps {
-      not is_stop(@program.value, stops, step)
-    }
-
-    if stops.reason(@program.value, @now) is not none { latest = @now.steps }
-    proof passes_every_step(@program.value, @now.steps + 1, end)
-    @replay_step()
+  if not @go_back_to(start, edit replay, budget) { return :unfinished }
+  if @last_stop_before(end, stops) is some(stop) {
+    proof passes_every_step(@program.value, stop, end)
+    @replay_to(stop)
+    return :stopped
   }
 
-  @go_back_to(latest else start)
-  if latest is not none { :stopped } else if start == 0 { :at_edge } else { :unfinished }
+  if start == 0 { :at_edge } else { :unfinished }
 }
 
-fn Timeline.replay_step(edit self) {
-  proved require state_after(@program.value, @now.steps + 1) is not none
-  claim never panics except [out_of_time]
+// Looks at each moment from now until just before `end`.
+fn Timeline.last_stop_before(self, end: Size, stops: Stops) -> Size? {
+  proved require stops.fits(@program.value)
+  proved require @now.steps <= end and state_after(@program.value, end) is not none
+  claim terminates
+  claim never panics except [out_of_time, "deep recursion"]
+  claim Machine.step.calls.size <= end - @now.steps
+  claim @is_last_stop(result, end, stops)
 
-  if not @step_forward() { panic("a step that ran before has to run again") }
+  var ahead = copy @now, latest: Size? = none
+  while ahead.steps < end {
+    invariant @now.steps <= ahead.steps <= end and state_after(@program.value, ahead.steps) == ahead
+    invariant @is_last_stop(latest, ahead.steps, stops)
+    invariant Machine.step.calls.size <= ahead.steps - @now.steps
+
+    if stops.reason(@program.value, ahead) is not none { latest = ahead.steps }
+    proof passes_every_step(@program.value, ahead.steps + 1, end)
+    ahead.step(@program.value) catch _ { panic("a step that ran before has to run again") }
+  }
+
+  latest
+}
+
+spec fn Timeline.is_last_stop(self, found: Size?, end: Int, stops: Stops) -> Bool {
+  (found is not some(stop) or (@now.steps <= stop < end and is_stop(@program.value, stops, stop)))
+    and every step in (if found is some(last) { last + 1 } else { @now.steps })..end {
+      not is_stop(@program.value, stops, step)
+    }
 }

@@ -3,12 +3,20 @@ import ./condition
 import ./samples { Piece, Small, film, generated }
 import ./stops { Breakpoint }
 
+// Goes back in as many slices as that takes.
+fn Timeline.arrive_at(edit self, step: Size, budget: Budget) {
+  before = copy @now
+  var replay = Replay()
+  while not @go_back_to(step, edit replay, budget) { expect @now == before }
+}
+
 type Move = forward(u8) | back(Small) | back_to(u8)
 
 test "any moves leave the machine as it first was at that step" (
   pieces: List<Piece>,
   moves: List<Move>,
   spacing: Small,
+  budget: Small,
 ) {
   built = generated(pieces)
   states = film(built, 300)
@@ -20,12 +28,12 @@ test "any moves leave the machine as it first was at that step" (
         step = min(step + 1, states.size - 1)
       }
       :back(count) => for _ in 0..count {
-        expect timeline.step_back() == (step > 0)
         step = max(step - 1, 0)
+        timeline.arrive_at(step, budget + 1)
       }
       :back_to(target) => {
         step = min(step, Int(target))
-        timeline.go_back_to(step)
+        timeline.arrive_at(step, budget + 1)
       }
     }
 
@@ -40,7 +48,7 @@ test "a recursion that prints and faults is undone step by step" {
   while timeline.step_forward() {}
   for state in reverse states {
     expect timeline.now == state
-    _ = timeline.step_back()
+    timeline.arrive_at(max(state.steps - 1, 0), 100)
   }
 }
 
@@ -59,7 +67,7 @@ test "a long run keeps few checkpoints, and they're closest together near the pr
 fn stops_forward(
   edit timeline: Timeline,
   stops: Stops,
-  budget: Size,
+  budget: Budget,
   last_step: Size,
 ) -> List<Int> {
   var found = List<Int>()
@@ -72,10 +80,10 @@ fn stops_forward(
   found
 }
 
-fn stops_backward(edit timeline: Timeline, stops: Stops, budget: Size) -> List<Int> {
-  var found = List<Int>()
+fn stops_backward(edit timeline: Timeline, stops: Stops, budget: Budget) -> List<Int> {
+  var found = List<Int>(), replay = Replay()
   loop {
-    outcome = timeline.run_backward(stops, budget)
+    outcome = timeline.run_backward(stops, edit replay, budget)
     if outcome is :at_edge { return found }
     if outcome is :stopped { found.push(timeline.now.steps) }
   }
@@ -85,7 +93,7 @@ fn stops_backward(edit timeline: Timeline, stops: Stops, budget: Size) -> List<I
 fn check_both_directions(
   built: Program,
   stops: Stops,
-  budget: Size,
+  budget: Budget,
   expected: fn([Machine], Int) -> Bool,
 ) {
   states = film(built, 151)

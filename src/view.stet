@@ -21,14 +21,20 @@ const condition_help = """
 pub fn show(edit app: App) {
   ui.intercept_keys(_ => {
     app.notice.clear()
-    was_running = app.run is not none
-    if was_running { app.pause() }
-    was_running
+    was_moving = app.move is not none
+    if was_moving { app.pause() }
+    was_moving
   })
 
   // A click can move the focus without selecting another row.
   if ui.is_clicked() { app.notice.clear() }
-  if app.run is not none and ui.every("run", 1ms) { app.continue_run() }
+  if app.move is some(move) and ui.every("slice", 1ms) {
+    match move {
+      :run(_) => app.continue_run()
+      :step_back => app.step_back()
+      :jump_to_origin(pane) => jump_to_origin(edit app, pane)
+    }
+  }
 
   header(app)
   ui.row(height: :fill, () => {
@@ -71,6 +77,11 @@ fn shortcuts(edit app: App) {
   if ui.is_pressed(:char('q')) { ui.quit() }
 }
 
+// The operands are on the stack, and one of them is likely to be traced next.
+fn jump_to_origin(edit app: App, pane: Pane) {
+  if app.jump_to_origin(pane) { ui.focus(Pane.stack.name) }
+}
+
 fn header(app: App) {
   ui.row(gap: 2, () => {
     ui.label(app.title, style: Style { bold: true }, width: :fill)
@@ -101,8 +112,7 @@ fn value_pane(edit app: App, pane: Pane) {
     () => {
       ui.with_size((columns, _) => value_list(edit app, pane, columns))
 
-      // The operands are on the stack, and one of them is likely to be traced next.
-      if ui.is_pressed(:enter) and app.jump_to_origin(pane) { ui.focus(Pane.stack.name) }
+      if ui.is_pressed(:enter) { jump_to_origin(edit app, pane) }
       if pane is :memory and ui.is_pressed(:char('w')) { app.toggle_watch() }
     },
   )
@@ -151,11 +161,16 @@ fn number_lines(number: Str, room: Int) {
   }
 }
 
-// While it isn't running, this depends only on the moment, and not on how the user came to it.
+// While it isn't moving, this depends only on the moment, and not on how the user came to it.
 fn status_line(app: App) {
-  if app.run is some(run) {
-    direction = if run is :backward { "backward" } else { "forward" }
-    return ui.spinner(title: "Running {direction}. Any key pauses.")
+  if app.move is some(move) {
+    doing = match move {
+      :run(:backward) => "Running backward"
+      :run(_) => "Running forward"
+      :step_back | :jump_to_origin(_) => "Going back"
+    }
+
+    return ui.spinner(title: "{doing}. Any key pauses.")
   }
 
   program = app.program()

@@ -2,6 +2,7 @@
 import ./assembler { assemble }
 import ./machine { Machine, Value }
 import ./samples { average, factorial }
+import ./timeline { Budget }
 
 const up = "\x1b[A"
 const down = "\x1b[B"
@@ -14,8 +15,8 @@ fn click(column: Int, row: Int) -> Text { "\x1b[<0;{column};{row}M\x1b[<0;{colum
 
 type Screen { app: App, session: ui.Session }
 
-fn open(source: Str) -> Screen {
-  Screen { app: App.new("test.stack", assemble(source)), session: ui.Session.new((80, 24)) }
+fn open(source: Str, budget: Budget = 200_000) -> Screen {
+  Screen { app: App.new("test.stack", assemble(source), budget), session: ui.Session.new((80, 24)) }
 }
 
 // Returns the text on the screen after these keys are typed.
@@ -138,7 +139,7 @@ test "a program that never ends can be paused, and run back to its start" {
   expect shows(screen.press("b"), "Paused.") and screen.app.stops.breakpoints.is_empty()
   expect shows(screen.press("R"), "Running backward")
   screen.session.advance(1ms)
-  expect shows(screen.press(""), "step 0 of 400,000") and screen.app.run is none
+  expect shows(screen.press(""), "step 0 of 400,000") and screen.app.move is none
 }
 
 // Runs for 5,000,000 steps, and selects a cell whose number was made at step 400,000. By then
@@ -163,6 +164,29 @@ test "a jump far back can be paused, and then it hasn't happened" {
   text = screen.press(" ")
   expect shows(text, "Paused.") and shows(text, "step 5,000,000 of")
   expect shows(screen.press("u"), "There's no jump to return from.")
+}
+
+test "a jump far back arrives if it's left to, and u returns from it" {
+  var screen = long_after()
+  _ = screen.press("\r")
+  text = screen.wait()
+  expect shows(text, "step 400,000 of") and shows(text, "This instruction makes 42.")
+  expect screen.session.focused_name() == "stack"
+  expect shows(screen.press("u"), "step 5,000,000 of")
+}
+
+test "a jump far back is given up if the mouse selects another value" {
+  var screen = long_after()
+  expect shows(screen.press("\r" + click(45, 14)), "50000 was made on line")
+  expect shows(screen.wait(), "step 5,000,000 of") and screen.app.move is none
+}
+
+test "a step or a run back that's paused while it replays stays where it was" {
+  var screen = open(average, budget: 10)
+  _ = screen.press(right.repeat(50))
+  expect shows(screen.press(each(left, "R")), "Any key pauses.")
+  _ = screen.wait()
+  expect shows(screen.press(" "), "step 50 of") and shows(screen.wait(), "Paused.")
 }
 
 test "a conditional breakpoint stops only when it's true" {
@@ -465,7 +489,9 @@ fn act(edit screen: Screen, edit model: Model, action: Action) {
   }
 
   model.step = step
-  expect shows(screen.press(keys), "step {step} of")
+  var text = screen.press(keys)
+  while screen.app.move is not none { text = screen.wait() }
+  expect shows(text, "step {step} of")
   expect screen.app.now() == model.states[step]
   expect Set.of(screen.app.stops.breakpoints.keys()) == model.breakpoints
   expect screen.app.stops.watched_cells == model.watched
@@ -474,10 +500,12 @@ fn act(edit screen: Screen, edit model: Model, action: Action) {
 // The proofs stop at the App's methods. This checks that each key calls the right one.
 test "any keys go where they would on a recording of the run" (
   is_recursive: Bool,
+  is_sliced: Bool,
   actions: Actions,
 ) {
   set_time_limit(120s)
-  var screen = open(if is_recursive { countdown } else { average })
+  var screen =
+    open(if is_recursive { countdown } else { average }, if is_sliced { 16 } else { 200_000 })
   var model = Model { states: samples.film(screen.app.program(), 999) }
   act(edit screen, edit model, :step_on(2))
   for action in actions { act(edit screen, edit model, action) }

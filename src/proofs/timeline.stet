@@ -2,14 +2,23 @@
 part of timeline
 
 // The rule as a user would try it: from one stop, run on to the next, and then run back.
-pub fn returns_to_its_stop(take timeline: Timeline, stops: Stops, budget: Size) -> Bool {
+pub fn returns_to_its_stop(take timeline: Timeline, stops: Stops, budget: Budget) -> Bool {
   proved require stops.fits(timeline.program.value)
   claim result
 
   before = copy timeline.now
   if stops.reason(timeline.program.value, before) is none { return true }
   if timeline.run_forward(stops, budget) is not :stopped { return true }
-  timeline.run_backward(stops, budget) is :stopped and timeline.now == before
+  spec after = timeline
+  var replay = Replay()
+  loop {
+    invariant identical(timeline, after) and replay.is_of(timeline.program)
+
+    from = timeline.now.steps
+    outcome = timeline.run_backward(stops, edit replay, budget)
+    if outcome is :unfinished and timeline.now.steps == from { continue }
+    return outcome is :stopped and timeline.now == before
+  }
 }
 
 // Going back to a value's origin arrives at the instruction that makes it.
