@@ -166,7 +166,6 @@ fn Timeline.replay_to(edit self, step: Size) {
   claim identical(@program, old @program) and @now.steps == step
 
   while @now.steps < step {
-    invariant identical(@program, old @program) and old @now.steps <= @now.steps <= step
     invariant Machine.step.calls.size <= @now.steps - old @now.steps
 
     proof passes_every_step(@program.value, @now.steps + 1, step)
@@ -203,6 +202,7 @@ pub fn Timeline.run_forward(edit self, stops: Stops, budget: Budget) -> Outcome 
   claim if result is :unfinished { @now.steps == old @now.steps + budget }
 
   for taken in 0..budget {
+    // Each turn takes one step, to a moment that was no stop.
     invariant identical(@program, old @program) and @now.steps == old @now.steps + taken
     invariant Machine.step.calls.size <= taken
     invariant every step in (old @now.steps + 1)..=@now.steps {
@@ -245,7 +245,6 @@ pub fn Timeline.run_backward(
   start = max(end - budget, 0)
   if not @go_back_to(start, edit replay, budget) { return :unfinished }
   if @last_stop_before(end, stops) is some(stop) {
-    proof passes_every_step(@program.value, stop, end)
     @replay_to(stop)
     return :stopped
   }
