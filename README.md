@@ -89,9 +89,9 @@ These hold for every program that the assembler accepts. Each says where its pro
 - **Stops.** However long an `r` or `R` runs, it passes no stop. Unless you pause it, it ends only at
   a stop, the start, the end or a fault. Both directions have the same stops, which are exactly
   these: each arrival at a breakpoint whose condition is absent, true or has no answer, and each
-  step that's about to change a watched cell's number. A condition is worked out exactly. Reading
-  its text, and putting a breakpoint or a watch on the line or cell that you selected, are only
-  tested.
+  step that's about to change a watched cell's number. No move in time changes them. A condition is
+  worked out exactly. Reading its text, and putting a breakpoint or a watch on the line or cell that
+  you selected, are only tested.
 - **Instructions.** Each does just what the table above says, to just those operands, and arithmetic
   is exact. It faults only in the cases listed, always does so then, and gives the right reason.
   A fault changes nothing. src/meaning.stet is the table as the proofs read it. That a line of

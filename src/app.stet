@@ -52,6 +52,10 @@ pub type App {
   claim every method { identical(@timeline.program, old @timeline.program) }
   // Whatever else the user does after a jump, the way back is kept.
   claim every method except [jump_to_origin, return_from_origin] { identical(@trail, old @trail) }
+  // No move in time loses a breakpoint or a watch, or brings an old one back.
+  claim every method except [toggle_breakpoint, toggle_watch, accept_condition] {
+    identical(@stops, old @stops)
+  }
   // However long the program has run, nothing keeps the keys waiting for more than a few slices.
   claim every method { Machine.step.calls.size <= 3 * @budget }
 
@@ -148,7 +152,7 @@ pub spec fn App.has_run(self, run: Run, from: Int) -> Bool {
 
 pub fn App.start_run(edit self, run: Run) {
   claim never panics except [out_of_time, "deep recursion"]
-  claim @has_run(run, old @timeline.now.steps) and identical(@stops, old @stops)
+  claim @has_run(run, old @timeline.now.steps)
 
   @move = :run(run)
   @continue_run()
@@ -157,7 +161,6 @@ pub fn App.start_run(edit self, run: Run) {
 pub fn App.continue_run(edit self) {
   claim terminates
   claim never panics except [out_of_time, "deep recursion"]
-  claim identical(@stops, old @stops)
   claim if old @move is some(:run(going)) {
     @has_run(going, old @timeline.now.steps)
   } else {
