@@ -25,6 +25,15 @@ const fullest = """
   end
   """
 
+// By the end there's no checkpoint before the 42 was made, so going there takes several slices.
+const long_ago = """
+  cell answer, cell n, func main
+  first: load n, push 1, add, dup, store n, push 100000, lt, jnz first
+    push 42, store answer
+  second: load n, push 1, add, dup, store n, push 3000000, lt, jnz second
+  end
+  """
+
 // Plays the program's output on `screen`, which is a terminal emulator, until that shows `text`.
 fn wait_for(terminal: net.Conn, edit screen: tui.Pane, text: Str) {
   while not screen.frame(0).text().contains(text) {
@@ -66,6 +75,12 @@ fn main() {
     ("r", "Running forward"),
     (" ", "Paused"),
     ("R", "step 0 of"),
+  ])
+
+  debug(long_ago.replace(",", "\n"), [
+    ("r", "has finished"),
+    ("w\r", "step 800,000 of"),
+    ("u", "has finished"),
   ])
 
   // With the most locals too, each checkpoint is slow to copy, so that one counts less far.
