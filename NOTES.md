@@ -10,6 +10,13 @@
   value in a cell, watch the cell and run backward.
 - **Does a watch stop before or after the change?** Before, with the arrow on the `store`, so that
   it's the same moment in both directions.
+- **Should `u` remember every jump?** Taken as yes, and it returns at once. So each jump keeps the
+  checkpoints of its moment, which is an exception to rule 6. Running for three seconds and then
+  jumping costs about 50 MB each time with the output full, and 180 MB on the fullest machine.
+  Keeping only the latest few jumps would bound that, and so would a `u` that runs forward again.
+- **Should a condition be shorter?** It has up to 1,000 bytes, and a slice counts instructions, not
+  the work of conditions. The longest one, on a loop of one instruction, holds up a pause for about
+  six seconds. A lower limit or smaller slices would shorten that.
 
 ## Rules that must always hold
 1. When I go back to a step, every cell, stack value, frame and line of output is exactly what it
@@ -30,6 +37,10 @@
 - `Enter` on a value that was declared, and never made, goes to step 0 and selects the declaration.
 - Going back replays from a checkpoint, and old checkpoints are sparse. So after a very long run, a
   move far back can take about an eighth of the time that those steps took to run. Any key pauses
-  it, and a paused `←` or `Enter` hasn't happened. Clicking another value gives up an `Enter` too.
+  it, and a paused `←` or `Enter` hasn't happened. Selecting another value by mouse gives up an
+  `Enter` too.
+- The key that pauses a move does nothing else, even if it's `q` or Ctrl-C.
+- A row that's too wide for its pane wraps, and each break in a number is marked with `…`. The two
+  lines below the panes don't wrap, and end in `…` if they don't fit.
 - A program with a mistake isn't opened. One mistake is printed with its line, and the
   exit code is 1. A local can't have a cell's name, and a label belongs to its function.

@@ -103,10 +103,11 @@ These hold for every program that the assembler accepts. Each says where its pro
   but its label is only tested.
 - **Limits.** The machine never has more than 1,024 stack values, 256 frames of 256 locals, 256 cells
   or 10,000 lines of output. A run of any length keeps at most 456 checkpoints, which are copies of
-  the machine, and each jump that `u` hasn't undone holds on to those of its moment.
+  the machine. A move back has a set of its own until it arrives, and so does each jump that `u`
+  hasn't undone. The number of jumps has no limit.
 - **Waiting.** A long move goes in slices, and can be paused between them. However long the program
   has run, a slice runs at most 600,000 instructions, counting those that it replays to go back.
-  Left alone, `←` and Enter always arrive.
+  The work of conditions isn't counted. Left alone, `←` and Enter always arrive.
 - **Panics.** The assembler can't panic on any text, and every address and name that it gives out is
   in range. Stepping, running, Enter and `u` can't panic either, with two exceptions. A step count
   past 2^56, which is decades of running, is checked at run time. That a condition is too short to
@@ -116,4 +117,5 @@ The proofs end at the methods in src/app.stet. These are only tested: which key 
 that a long move is continued until a key pauses it, all that's drawn or put into words, that the
 assembler accepts every correct program, and reading the file. Indexes in that code, and in the code
 that reads a condition, are checked at run time. Bytes and seconds aren't proved. Measured by hand,
-the fullest machine took about 360 MB after a minute's run, and a small program takes 3 MB.
+the fullest machine took about 360 MB after a minute's run, and a small program takes 3 MB. NOTES.md
+has what jumps and long conditions can cost.
