@@ -1,15 +1,6 @@
 # Notes
 
 ## Open questions
-- **How large is the machine?** SPEC.md says only "small". It has 256 cells, a stack of 1,024
-  values, 256 call frames and paper for 10,000 lines of output, so a runaway recursion or printing
-  loop ends in a fault that can be examined. A function with more than 256 locals is refused, since
-  rule 6 can't hold without some limit on them. The number of steps has no limit.
-- **Does copying a value make it?** Taken as no. A value is made by `push` or by arithmetic, and
-  `load`, `store`, `dup`, `swap`, `over`, `call` and `print` only carry it. To find who stored a
-  value in a cell, watch the cell and run backward.
-- **Does a watch stop before or after the change?** Before, with the arrow on the `store`, so that
-  it's the same moment in both directions.
 - **Should `u` remember every jump?** Taken as yes, and it returns at once. So each jump keeps the
   checkpoints of its moment, which is an exception to rule 6. Running for three seconds and then
   jumping costs about 50 MB each time with the output full, and 180 MB on the fullest machine.
@@ -28,6 +19,14 @@
 6. A program that never ends can't hang the debugger or use up my computer's memory.
 
 ## Other rules
+- The machine has 256 cells, a stack of 1,024 values, 256 call frames and paper for 10,000 lines of
+  output, so a runaway recursion or printing loop ends in a fault that can be examined. A function
+  with more than 256 locals is refused. The number of steps has no limit.
+- Copying a value doesn't make it. A value is made by `push` or by arithmetic, and `load`, `store`,
+  `dup`, `swap`, `over`, `call` and `print` only carry it. To find who stored a value in a cell,
+  watch the cell and run backward.
+- A watch stops before the change, with the arrow on the `store`, so that it's the same moment in
+  both directions.
 - A run never stops at the moment that it starts from, so `r` or `R` at a stop moves on.
 - A condition that has no answer, such as one that reads an unset local, stops the run and says why.
 - In a condition, the program's own names come before `top`, `stack`, `height`, `depth` and `step`.
