@@ -1,10 +1,5 @@
-// Types into the built program, PROGRAM, on a terminal of its own, and checks what it draws.
-import exec
-import io
-import net
-import settings
-import tasks
-import extra/tui
+// Takes the built program through short sessions, from the smallest machine to the fullest.
+import ./driver { Debugger }
 
 const average: Str = embed "../examples/average.stack"
 
@@ -34,39 +29,11 @@ const long_ago = """
   end
   """
 
-// Plays the program's output on `screen`, which is a terminal emulator, until that shows `text`.
-fn wait_for(terminal: net.Conn, edit screen: tui.Pane, text: Str) {
-  while not screen.frame(0).text().contains(text) {
-    output = tasks.limit_waits(30s, () => terminal.next()) catch _ { none }
-    _ = screen.push(output else panic("it didn't show {text}, but {screen.frame(0).text()}"))
-  }
-}
-
 // Each exchange is some keys, and what they should bring to the screen.
 fn debug(source: Str, exchanges: [(Str, Str)]) {
-  io.save("program.stack", source)
-  program = settings.program("PROGRAM") else panic("PROGRAM isn't set")
-  options = exec.Start {
-    input: :terminal,
-    output: :terminal,
-    rows: 24,
-    columns: 80,
-    input_permit: exec.any_input(),
-  }
-
-  :started(child) = exec.start("{program} program.stack", options) else panic("it didn't start")
-  terminal = Exec.stream(child, :input) else panic("it has no terminal")
-  var screen = tui.Pane.new(80, 24, 0)
-  wait_for(terminal, edit screen, "step 0 of 0")
-  for (keys, text) in exchanges {
-    terminal.add(keys.bytes)
-    wait_for(terminal, edit screen, text)
-  }
-
-  // Read to the end, since it can't end while the terminal's buffer is full.
-  terminal.add("q".bytes)
-  while tasks.limit_waits(10s, () => terminal.next()) is not none {}
-  if not exec.wait_for_end(child) is :exited(0) { panic("it didn't end cleanly") }
+  var debugger = Debugger.open(source)
+  for (keys, text) in exchanges { debugger.press(keys, text) }
+  debugger.quit()
 }
 
 fn main() {

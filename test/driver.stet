@@ -1,0 +1,53 @@
+// Types into the built program, PROGRAM, on a terminal of its own, and checks what it draws.
+import exec
+import io
+import settings
+import tasks
+import extra/tui
+
+// `screen` is a terminal emulator.
+pub type Debugger { child: exec.Child, screen: tui.Pane }
+
+pub fn Debugger.open(source: Str) -> Debugger {
+  io.save("program.stack", source)
+  program = settings.program("PROGRAM") else panic("PROGRAM isn't set")
+  options = exec.Start {
+    input: :terminal,
+    output: :terminal,
+    rows: 24,
+    columns: 80,
+    input_permit: exec.any_input(),
+  }
+
+  :started(child) = exec.start("{program} program.stack", options) else panic("it didn't start")
+  var debugger = Debugger { child, screen: tui.Pane.new(80, 24, 0) }
+  debugger.wait_for("step 0 of 0")
+  debugger
+}
+
+fn Debugger.shown(self) -> Text { @screen.frame(0).text() }
+
+// Plays the program's output on the screen, until that shows `text`.
+fn Debugger.wait_for(edit self, text: Str) {
+  terminal = Exec.stream(@child, :input) else panic("it has no terminal")
+  while not @shown().contains(text) {
+    output = tasks.limit_waits(30s, () => terminal.next()) catch _ { none }
+    _ = @screen.push(output else panic("it didn't show {text}, but {@shown()}"))
+  }
+}
+
+// Types the keys, and waits for them to bring `text` to the screen.
+pub fn Debugger.press(edit self, keys: Str, text: Str) {
+  terminal = Exec.stream(@child, :input) else panic("it has no terminal")
+  terminal.add(keys.bytes)
+  @wait_for(text)
+}
+
+pub fn Debugger.quit(take self) {
+  terminal = Exec.stream(@child, :input) else panic("it has no terminal")
+
+  // Read to the end, since it can't end while the terminal's buffer is full.
+  terminal.add("q".bytes)
+  while tasks.limit_waits(10s, () => terminal.next()) is not none {}
+  if not exec.wait_for_end(@child) is :exited(0) { panic("it didn't end cleanly") }
+}
