@@ -28,7 +28,7 @@ pub fn Debugger.open(source: Str) -> Debugger {
 fn Debugger.shown(self) -> Text { @screen.frame(0).text() }
 
 // Plays the program's output on the screen, until that shows `text`.
-fn Debugger.wait_for(edit self, text: Str) {
+pub fn Debugger.wait_for(edit self, text: Str) {
   terminal = Exec.stream(@child, :input) else panic("it has no terminal")
   while not @shown().contains(text) {
     output = tasks.limit_waits(30s, () => terminal.next()) catch _ { none }
@@ -43,11 +43,15 @@ pub fn Debugger.press(edit self, keys: Str, text: Str) {
   @wait_for(text)
 }
 
-pub fn Debugger.quit(take self) {
+// Returns the most bytes of memory that it took, if that's more than this script has.
+pub fn Debugger.quit(take self) -> Int? {
   terminal = Exec.stream(@child, :input) else panic("it has no terminal")
 
   // Read to the end, since it can't end while the terminal's buffer is full.
   terminal.add("q".bytes)
   while tasks.limit_waits(10s, () => terminal.next()) is not none {}
+  _ = Exec.wait_without_reaping(@child)
+  :ok(_, _, peak) = Exec.resource_usage(@child) else panic("it hasn't ended")
   if not exec.wait_for_end(@child) is :exited(0) { panic("it didn't end cleanly") }
+  peak
 }

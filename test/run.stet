@@ -33,7 +33,7 @@ const long_ago = """
 fn debug(source: Str, exchanges: [(Str, Str)]) {
   var debugger = Debugger.open(source)
   for (keys, text) in exchanges { debugger.press(keys, text) }
-  debugger.quit()
+  _ = debugger.quit()
 }
 
 fn main() {
