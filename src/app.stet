@@ -26,6 +26,10 @@ pub data Draft { address: Size, text: Text, problem: Text = "" }
 // Where the user was before a jump to an origin.
 type Bookmark { timeline: Frozen<Timeline>, pane: Pane, row: Size }
 
+// There can be any number of jumps, so what's kept for each has to be plain: it can't own or share
+// any memory, such as a copy of the machine.
+type Trail<Mark: Plain> = List<Mark>
+
 pub type App {
   pub readonly title: Text,
   pub readonly timeline: Timeline,
@@ -45,7 +49,7 @@ pub type App {
   pub notice: Text = "",
   pub draft: Draft? = none,
   pub shows_help: Bool = false,
-  trail: List<Bookmark> = [],
+  trail: Trail<Bookmark> = [],
 }
   claim @stops.fits(@timeline.program.value) and @replay.is_of(@timeline.program)
   claim every bookmark in @trail { identical(bookmark.timeline.program, @timeline.program) }
