@@ -1,10 +1,6 @@
 # Notes
 
 ## Open questions
-- **Should `u` remember every jump?** Taken as yes, and it returns at once. So each jump keeps the
-  checkpoints of its moment, which is an exception to rule 6. Running for three seconds and then
-  jumping costs about 50 MB each time with the output full, and 180 MB on the fullest machine.
-  Keeping only the latest few jumps would bound that, and so would a `u` that runs forward again.
 - **Should a condition be shorter?** It has up to 1,000 bytes, and a slice counts instructions, not
   the work of conditions. The longest one, on a loop of one instruction, holds up a pause for about
   six seconds. A lower limit or smaller slices would shorten that.
@@ -16,7 +12,8 @@
 3. A fault halts before the offending instruction changes anything.
 4. Selecting a value takes me to the very instruction, on the very step, that made it.
 5. The machine never gives a wrong number: arithmetic is exact, or it faults.
-6. A program that never ends can't hang the debugger or use up my computer's memory.
+6. No program can hang the debugger or use up my computer's memory, however many jumps I make.
+7. `u` brings me back to exactly where I pressed Enter or, if I pause it, changes nothing.
 
 ## Other rules
 - The machine has 256 cells, a stack of 1,024 values, 256 call frames and paper for 10,000 lines of
@@ -38,6 +35,9 @@
   move far back can take about an eighth of the time that those steps took to run. Any key pauses
   it, and a paused `←` or `Enter` hasn't happened. Selecting another value by mouse gives up an
   `Enter` too.
+- `u` remembers every jump, and returns to the moment, pane and row of the latest one that it hasn't
+  undone, whether that's ahead or behind. It passes every breakpoint and watch, and leaves them set.
+  A long `u` says that it's under way. The mouse doesn't pause it.
 - The key that pauses a move does nothing else, even if it's `q` or Ctrl-C.
 - A row that's too wide for its pane wraps, and each break in a number is marked with `…`. The two
   lines below the panes don't wrap, and end in `…` if they don't fit.

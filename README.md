@@ -28,7 +28,7 @@ machine just before that instruction acts.
 | `s` `e` | Go to the start, or to the end, passing every stop |
 | `Tab` `↑` `↓` | Select a pane and a row. The mouse works too |
 | `Enter` | Go to the instruction that made the selected value, frame or line of output |
-| `u` | Return from there |
+| `u` | Return from there, passing every stop |
 | `b` `c` | Set or clear a breakpoint on the selected line of code, or give it a condition |
 | `w` | Watch the selected cell of memory, or stop watching it |
 | `?` `q` | Help, quit |
@@ -36,6 +36,15 @@ machine just before that instruction acts.
 A condition looks like `i == 3 and scores[i] > top`. It can use numbers, the function's locals,
 cells, `top`, `stack[1]` (the value below the top), `height` (of the stack), `depth` (the number of
 frames) and `step`, with `+ - * / %`, `== != < <= > >=`, `and`, `or`, `not` and parentheses.
+
+## Time and memory
+Every jump with Enter is remembered until `u` undoes it, and costs a few dozen bytes, however long
+the run and however full the machine. `u` runs the program to that moment again, so it can take as
+long as running there from the start with no stops. If you pause it, it hasn't happened.
+
+Measured by hand, a small program takes 3 MB, and one with 9,000 lines of output takes 51 MB after
+ten jumps or forty. The fullest machine took about 360 MB after a minute's run, and 470 MB once it
+had also made a long `u`.
 
 ## The machine
 A program has one instruction on each line, and starts at `func main`.
@@ -99,15 +108,16 @@ These hold for every program that the assembler accepts. Each says where its pro
 - **Enter and `u`.** Enter arrives just before the very step that made the selected value, opened
   the selected frame or printed the selected `say`. For a number that was declared, it goes to
   step 0 and selects the declaration. Whatever you do next, `u` returns to the moment and the row of
-  the latest jump that it hasn't yet undone. Each row has the number of the value that it leads to,
-  but its label is only tested.
+  the latest jump that it hasn't yet undone. Paused, it leaves the machine, the selection and the
+  jumps as they were. Each row has the number of the value that it leads to, but its label, and
+  giving its pane the focus, are only tested.
 - **Limits.** The machine never has more than 1,024 stack values, 256 frames of 256 locals, 256 cells
   or 10,000 lines of output. A run of any length keeps at most 456 checkpoints, which are copies of
-  the machine. A move back has a set of its own until it arrives, and so does each jump that `u`
-  hasn't undone. The number of jumps has no limit.
+  the machine. A move back, or `u`, has one more set until it arrives. The number of jumps has no
+  limit, and what's kept for each has a fixed size, with no part of the machine in it.
 - **Waiting.** A long move goes in slices, and can be paused between them. However long the program
   has run, a slice runs at most 600,000 instructions, counting those that it replays to go back.
-  The work of conditions isn't counted. Left alone, `←` and Enter always arrive.
+  The work of conditions isn't counted. Left alone, `←`, Enter and `u` always arrive.
 - **Panics.** The assembler can't panic on any text, and every address and name that it gives out is
   in range. Stepping, running, Enter and `u` can't panic either, with two exceptions. A step count
   past 2^56, which is decades of running, is checked at run time. That a condition is too short to
@@ -116,6 +126,5 @@ These hold for every program that the assembler accepts. Each says where its pro
 The proofs end at the methods in src/app.stet. These are only tested: which key calls which method,
 that a long move is continued until a key pauses it, all that's drawn or put into words, that the
 assembler accepts every correct program, and reading the file. Indexes in that code, and in the code
-that reads a condition, are checked at run time. Bytes and seconds aren't proved. Measured by hand,
-the fullest machine took about 360 MB after a minute's run, and a small program takes 3 MB. NOTES.md
-has what jumps and long conditions can cost.
+that reads a condition, are checked at run time. Bytes and seconds aren't proved.
+NOTES.md has what long conditions can cost.

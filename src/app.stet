@@ -17,14 +17,14 @@ const slice_steps = 200_000
 // `to_end` passes every stop.
 pub type Run = forward | backward | to_end
 
-// These can take more than one slice. Until a step back or a jump arrives, it has changed nothing.
-pub type Move = run(Run) | step_back | jump_to_origin(Pane)
+// These can take more than one slice. Apart from a run, each has changed nothing until it arrives.
+pub type Move = run(Run) | step_back | jump_to_origin(Pane) | return_from_origin
 
 // A condition that's being typed, for the breakpoint at `address`.
 pub data Draft { address: Size, text: Text, problem: Text = "" }
 
-// Where the user was before a jump to an origin.
-type Bookmark { timeline: Frozen<Timeline>, pane: Pane, row: Size }
+// Where the user was before a jump to an origin. The step is enough to make the machine again.
+type Bookmark { step: Size, pane: Pane, row: Size }
 
 // There can be any number of jumps, so what's kept for each has to be plain: it can't own or share
 // any memory, such as a copy of the machine.
@@ -52,7 +52,9 @@ pub type App {
   trail: Trail<Bookmark> = [],
 }
   claim @stops.fits(@timeline.program.value) and @replay.is_of(@timeline.program)
-  claim every bookmark in @trail { identical(bookmark.timeline.program, @timeline.program) }
+  claim every bookmark in @trail {
+    state_after(@timeline.program.value, bookmark.step) is not none
+  }
   claim every method { identical(@timeline.program, old @timeline.program) }
   // Whatever else the user does after a jump, the way back is kept.
   claim every method except [jump_to_origin, return_from_origin] { identical(@trail, old @trail) }
@@ -108,7 +110,7 @@ pub fn App.step_back(edit self) {
   claim if @move is none { @now().steps == goal } else { @is_nearer(old self, :step_back, goal) }
 
   if @now().steps == 0 { @notice = "This is the start of the program." }
-  _ = @go_back_to(max(@now().steps - 1, 0), :step_back)
+  _ = @go_to(max(@now().steps - 1, 0), :step_back)
 }
 
 // The move is still under way. Nothing has changed but its replay, which has got nearer to `step`.
@@ -116,12 +118,15 @@ pub spec fn App.is_nearer(self, before: App, move: Move, step: Int) -> Bool {
   @move == move
     and identical(@timeline, before.timeline)
     and @selected == before.selected
+    and @cursor == before.cursor
     and 0 < @replay.steps_to(step) < before.replay.steps_to(step)
 }
 
 // Returns false if that needs another slice, and then leaves `move` under way.
-fn App.go_back_to(edit self, step: Size, move: Move) -> Bool {
-  has_arrived = @timeline.go_back_to(step, edit @replay, @budget)
+fn App.go_to(edit self, step: Size, move: Move) -> Bool {
+  proved require step <= @now().steps or state_after(@timeline.program.value, step) is not none
+
+  has_arrived = @timeline.go_to(step, edit @replay, @budget)
   @move = if has_arrived { none } else { move }
   if has_arrived { @follow() }
   has_arrived
@@ -294,7 +299,7 @@ pub spec fn App.is_at_origin(self, subject: Subject, later: Machine) -> Bool {
 pub spec fn App.has_marked(self, before: App, pane: Pane) -> Bool {
   @trail.last() is some(mark)
     and identical(@trail, before.trail + [mark])
-    and identical(mark.timeline.value, before.timeline)
+    and mark.step == before.timeline.now.steps
     and mark.pane == pane
     and mark.row == before.selected[Int(pane)]
 }
@@ -340,9 +345,9 @@ pub fn App.jump_to_origin(edit self, pane: Pane) -> Bool {
     return false
   }
 
-  bookmark = Bookmark { timeline: Frozen.of(@timeline), pane, row: @selected[Int(pane)] }
+  bookmark = Bookmark { step: @now().steps, pane, row: @selected[Int(pane)] }
   step = if origin is :made(execution) { execution.step } else { 0 }
-  if not @go_back_to(step, :jump_to_origin(pane)) { return false }
+  if not @go_to(step, :jump_to_origin(pane)) { return false }
   @trail.push(bookmark)
   match origin {
     :made(_) => @notice = "This instruction makes {wording.subject(row)}. Press u to return."
@@ -355,25 +360,38 @@ pub fn App.jump_to_origin(edit self, pane: Pane) -> Bool {
   true
 }
 
-// Undoes the latest jump to an origin, and returns the pane that it was made from.
+// This is the bookmark's moment, with its row selected.
+spec fn App.is_at(self, mark: Bookmark) -> Bool {
+  @timeline.now.steps == mark.step and @selected[Int(mark.pane)] == mark.row
+}
+
+// Undoes the latest jump to an origin, and returns the pane that it was made from. Returns none if
+// there's no such jump, or it needs another slice.
 pub fn App.return_from_origin(edit self) -> Pane? {
-  claim never panics
+  claim never panics except [out_of_time]
   claim if (old @trail).last() is some(mark) {
-    result == mark.pane
-      and identical(@timeline, mark.timeline.value)
-      and @selected[Int(mark.pane)] == mark.row
-      and identical(@trail + [mark], old @trail)
+    if result is some(pane) {
+      @move is none
+        and pane == mark.pane
+        and @is_at(mark)
+        and identical(@trail + [mark], old @trail)
+    } else {
+      @is_nearer(old self, :return_from_origin, mark.step) and identical(@trail, old @trail)
+    }
   } else {
-    result is none and identical(@timeline, old @timeline) and @trail.is_empty()
+    result is none
+      and identical(@timeline, old @timeline)
+      and @trail.is_empty()
+      and @move == old @move
   }
 
-  bookmark = @trail.pop() else {
+  bookmark = @trail.last() else {
     @notice = "There's no jump to return from."
     return none
   }
 
-  @timeline = bookmark.timeline.value
-  @follow()
+  if not @go_to(bookmark.step, :return_from_origin) { return none }
+  _ = @trail.pop()
   @selected[Int(bookmark.pane)] = bookmark.row
   bookmark.pane
 }

@@ -7,6 +7,15 @@ pub const average: Str = embed "../examples/average.stack"
 pub const factorial: Str = embed "../examples/factorial.stack"
 pub const endless = "cell n\nfunc main\nagain: load n\n push 1\n add\n store n\n jump again\nend"
 
+// Prints 0 to 8,999, and finishes at step 6,090,001 with 1000000 on its stack.
+pub const prints_and_counts = """
+  cell n, func main
+  again: load n, print, load n, push 1, add, dup, store n, push 9000, lt, jnz again
+    push 0
+  count: push 1, add, dup, push 1000000, lt, jnz count
+  end
+  """
+
 pub type Small = Int where 0 <= it <= 2
 
 // Most pieces push what they need, so that a generated program runs for a while before it faults.

@@ -97,8 +97,8 @@ fn is_worth_keeping(mark: Size, now: Size) -> Bool {
 // A move is made in slices of at most this many steps, so that the screen stays alive.
 pub type Budget = Int where 1 <= it <= 200_000
 
-// A move back may have any number of steps to replay. That's done on a copy of the timeline, which
-// waits here between slices, so dropping it gives the move up.
+// Going to a step may have any number of steps to replay. That's done on a copy of the timeline,
+// which waits here between slices, so dropping it gives the move up.
 pub type Replay { timeline: Timeline? }
 
 pub fn Replay.new() -> Replay { Replay { timeline: none } }
@@ -117,8 +117,8 @@ pub spec fn Replay.steps_to(self, step: Int) -> Int {
 }
 
 // Returns false, and stays where it is, if the replay needs another slice.
-pub fn Timeline.go_back_to(edit self, step: Size, edit replay: Replay, budget: Budget) -> Bool {
-  require step <= @now.steps
+pub fn Timeline.go_to(edit self, step: Size, edit replay: Replay, budget: Budget) -> Bool {
+  proved require step <= @now.steps or state_after(@program.value, step) is not none
   proved require replay.is_of(@program)
   claim terminates
   claim never panics except [out_of_time]
@@ -133,7 +133,7 @@ pub fn Timeline.go_back_to(edit self, step: Size, edit replay: Replay, budget: B
   var partway = replay.timeline.take() else self
   if partway.now.steps > step { partway.rewind(step) }
   reach = min(step, partway.now.steps + budget)
-  proof passes_every_step(@program.value, reach, @now.steps)
+  proof passes_every_step(@program.value, reach, max(step, @now.steps))
   partway.replay_to(reach)
   if reach < step {
     replay.timeline = partway
@@ -243,7 +243,7 @@ pub fn Timeline.run_backward(
 
   end = @now.steps
   start = max(end - budget, 0)
-  if not @go_back_to(start, edit replay, budget) { return :unfinished }
+  if not @go_to(start, edit replay, budget) { return :unfinished }
   if @last_stop_before(end, stops) is some(stop) {
     @replay_to(stop)
     return :stopped

@@ -3,14 +3,14 @@ import ./condition
 import ./samples { Piece, Small, film, generated }
 import ./stops { Breakpoint }
 
-// Goes back in as many slices as that takes.
+// Goes there in as many slices as that takes.
 fn Timeline.arrive_at(edit self, step: Size, budget: Budget) {
   before = copy @now
   var replay = Replay()
-  while not @go_back_to(step, edit replay, budget) { expect @now == before }
+  while not @go_to(step, edit replay, budget) { expect @now == before }
 }
 
-type Move = forward(u8) | back(Small) | back_to(u8)
+type Move = forward(u8) | back(Small) | back_to(u8) | go_to(u8)
 
 test "any moves leave the machine as it first was at that step" (
   pieces: List<Piece>,
@@ -33,6 +33,10 @@ test "any moves leave the machine as it first was at that step" (
       }
       :back_to(target) => {
         step = min(step, Int(target))
+        timeline.arrive_at(step, budget + 1)
+      }
+      :go_to(target) => {
+        step = min(states.size - 1, Int(target))
         timeline.arrive_at(step, budget + 1)
       }
     }

@@ -33,6 +33,7 @@ pub fn show(edit app: App) {
       :run(_) => app.continue_run()
       :step_back => app.step_back()
       :jump_to_origin(pane) => jump_to_origin(edit app, pane)
+      :return_from_origin => return_from_origin(edit app)
     }
   }
 
@@ -63,7 +64,7 @@ fn shortcuts(edit app: App) {
   if ui.is_pressed(:char('e')) { app.start_run(:to_end) }
   if ui.is_pressed(:char('b')) { app.toggle_breakpoint() }
   if ui.is_pressed(:char('c')) { app.begin_condition() }
-  if ui.is_pressed(:char('u')) and app.return_from_origin() is some(pane) { ui.focus(pane.name) }
+  if ui.is_pressed(:char('u')) { return_from_origin(edit app) }
   if ui.is_pressed(:enter) {
     app.notice = "Select a value first: Tab moves to the next pane."
   }
@@ -80,6 +81,10 @@ fn shortcuts(edit app: App) {
 // The operands are on the stack, and one of them is likely to be traced next.
 fn jump_to_origin(edit app: App, pane: Pane) {
   if app.jump_to_origin(pane) { ui.focus(Pane.stack.name) }
+}
+
+fn return_from_origin(edit app: App) {
+  if app.return_from_origin() is some(pane) { ui.focus(pane.name) }
 }
 
 fn header(app: App) {
@@ -168,6 +173,7 @@ fn status_line(app: App) {
       :run(:backward) => "Running backward"
       :run(_) => "Running forward"
       :step_back | :jump_to_origin(_) => "Going back"
+      :return_from_origin => "Returning from the jump"
     }
 
     return ui.spinner(title: "{doing}. Any key pauses.")

@@ -31,6 +31,13 @@ fn Screen.wait(edit self) -> Text {
   @press("")
 }
 
+// Types the keys, and lets the move that they start finish.
+fn Screen.finish(edit self, keys: Str) -> Text {
+  var text = @press(keys)
+  while @app.move is not none { text = @wait() }
+  text
+}
+
 // Spaces are squeezed, so that a test needn't know how wide a pane is.
 fn shows(screen: Str, text: Str) -> Bool { screen.words().list().join(" ").contains(text) }
 
@@ -172,7 +179,49 @@ test "a jump far back arrives if it's left to, and u returns from it" {
   text = screen.wait()
   expect shows(text, "step 400,000 of") and shows(text, "This instruction makes 42.")
   expect screen.session.focused_name() == "stack"
-  expect shows(screen.press("u"), "step 5,000,000 of")
+  expect shows(screen.finish("u"), "step 5,000,000 of")
+}
+
+test "u passes every stop, and leaves them set" {
+  set_time_limit(120s)
+  var screen = open(samples.prints_and_counts.replace(",", "\n"))
+  _ = screen.finish("bwwe")
+  screen.focus(:stack)
+  expect shows(screen.finish("\r"), "step 6,089,996 of")
+  expect shows(screen.finish("su"), "step 6,090,001 of")
+  expect screen.app.now().output.size == 9000
+    and screen.app.now().output[8999].value?.number == 8999
+  for_watch = screen.finish("R")
+  expect shows(for_watch, "step 89,996 of") and shows(for_watch, "Watch:")
+  for_breakpoint = screen.finish("R")
+  expect shows(for_breakpoint, "step 89,990 of") and shows(for_breakpoint, "Breakpoint.")
+}
+
+test "u returns to a moment that's far behind" {
+  set_time_limit(120s)
+  var screen = open(samples.prints_and_counts.replace(",", "\n"))
+  expect shows(screen.press(right.repeat(5) + "\t\r"), "step 4 of")
+  expect shows(screen.finish("e"), "The program has finished.")
+  text = screen.finish("u")
+  expect shows(text, "step 5 of") and shows(text, "1 was made on line")
+  expect pane_text(text, :output) == "0"
+}
+
+test "a long u can be paused by any key, and then it hasn't happened" {
+  var screen = open("func main\n push 7\n push 0\ncount: push 1\n add\n jump count\nend", 100)
+  _ = screen.press("r")
+  for _ in 1..5 { _ = screen.wait() }
+  expect shows(screen.press(" \t" + down + down + "\r"), "step 0 of 500")
+  screen.focus(:output)
+  before = screen.press("x")
+  expect shows(screen.press("u"), "Returning from the jump. Any key pauses.")
+  for _ in 0..each(0, 3) { expect shows(screen.wait(), "step 0 of") }
+  expect shows(screen.press(each(" ", "u", "q", "\x03")), "Paused.")
+  _ = screen.wait()
+  expect screen.press("x") == before and not screen.session.has_quit()
+  text = screen.finish("u")
+  expect shows(text, "step 500 of") and shows(text, "7 was made on line 2")
+  expect shows(screen.press("u"), "There's no jump to return from.")
 }
 
 test "a jump far back is given up if the mouse selects another value" {
@@ -489,9 +538,7 @@ fn act(edit screen: Screen, edit model: Model, action: Action) {
   }
 
   model.step = step
-  var text = screen.press(keys)
-  while screen.app.move is not none { text = screen.wait() }
-  expect shows(text, "step {step} of")
+  expect shows(screen.finish(keys), "step {step} of")
   expect screen.app.now() == model.states[step]
   expect Set.of(screen.app.stops.breakpoints.keys()) == model.breakpoints
   expect screen.app.stops.watched_cells == model.watched

@@ -1,4 +1,5 @@
 // Checks that jumps take no more memory as they add up, and that `u` still returns from each.
+import tasks
 import ./driver { Debugger }
 
 // Prints 0 to 8,999, and finishes at step 6,090,001 with 1000000 on its stack.
@@ -32,7 +33,8 @@ fn peak_memory(jumps: Int) -> Int {
 }
 
 fn main() {
-  (few, many) = (peak_memory(10), peak_memory(40))
+  peaks = tasks.map([10, 40], jumps => peak_memory(jumps))
+  (few, many) = (peaks[0], peaks[1])
   if many > few + few / 10 {
     panic("10 jumps took {few >> 20} MB, and 40 took {many >> 20} MB")
   }

@@ -5,6 +5,7 @@ part of app
 pub fn run_in_full(edit app: App, run: Run) {
   claim app.move is none and app.has_run(run, old app.timeline.now.steps)
   claim identical(app.stops, old app.stops) and identical(app.trail, old app.trail)
+  claim identical(app.timeline.program, old app.timeline.program)
 
   app.start_run(run)
   while app.move is not none {
@@ -37,6 +38,7 @@ pub fn jump_in_full(edit app: App, pane: Pane) -> Bool {
   proved require app.move is none
   claim terminates
   claim app.move is none and result == (subject is not :nothing)
+  claim identical(app.timeline.program, old app.timeline.program)
   claim if result {
     app.is_at_origin(subject, old app.timeline.now) and app.has_marked(old app, pane)
   } else {
@@ -53,6 +55,49 @@ pub fn jump_in_full(edit app: App, pane: Pane) -> Bool {
   }
 }
 
+// However many slices it takes, u ends, and arrives where the latest jump was made from.
+pub fn return_in_full(edit app: App) -> Pane? {
+  proved require app.move is none
+  claim terminates
+  claim app.move is none
+  claim identical(app.timeline.program, old app.timeline.program)
+  claim if (old app.trail).last() is some(mark) {
+    result == mark.pane and app.is_at(mark) and identical(app.trail + [mark], old app.trail)
+  } else {
+    result is none and identical(app.timeline, old app.timeline) and app.trail.is_empty()
+  }
+
+  loop {
+    invariant identical(app.timeline, old app.timeline) and identical(app.trail, old app.trail)
+    invariant app.move is none or not app.trail.is_empty()
+    decreases app.replay.steps_to(app.trail.last()?.step else 0)
+
+    pane = app.return_from_origin()
+    if app.move is none { return pane }
+  }
+}
+
+// Whenever u is paused, it hasn't happened, and the next one returns from the same jump.
+pub fn return_until_paused(edit app: App, slices: Size) -> Pane? {
+  claim if result is none {
+    app.move is none
+      and identical(app.timeline, old app.timeline)
+      and identical(app.trail, old app.trail)
+      and app.selected == old app.selected
+      and app.cursor == old app.cursor
+  }
+
+  for _ in 0..slices {
+    invariant identical(app.timeline, old app.timeline) and identical(app.trail, old app.trail)
+    invariant app.selected == old app.selected and app.cursor == old app.cursor
+
+    if app.return_from_origin() is some(pane) { return pane }
+  }
+
+  app.pause()
+  none
+}
+
 // Enter, then a run, and then u come back to the same moment, with the same thing selected.
 pub fn jump_and_return(edit app: App, pane: Pane, run: Run) {
   proved require app.move is none
@@ -61,5 +106,5 @@ pub fn jump_and_return(edit app: App, pane: Pane, run: Run) {
 
   if not jump_in_full(edit app, pane) { return }
   run_in_full(edit app, run)
-  _ = app.return_from_origin()
+  _ = return_in_full(edit app)
 }
