@@ -36,6 +36,17 @@ pub fn Debugger.wait_for(edit self, text: Str) {
   }
 }
 
+// Plays the output of a move that's under way for this long, since a full terminal would hold it
+// up.
+pub fn Debugger.watch_for(edit self, time: Duration) {
+  terminal = Exec.stream(@child, :input) else panic("it has no terminal")
+  end = Clock.monotonic() + time
+  while Clock.monotonic() < end {
+    output = tasks.limit_waits(10ms, () => terminal.next()) catch _ { none }
+    if output is some(bytes) { _ = @screen.push(bytes) }
+  }
+}
+
 // Types the keys, and waits for them to bring `text` to the screen.
 pub fn Debugger.press(edit self, keys: Str, text: Str) {
   terminal = Exec.stream(@child, :input) else panic("it has no terminal")

@@ -1,0 +1,26 @@
+// Checks that a key pauses a run within a quarter of a second, whatever conditions are set.
+import ./driver { Debugger }
+
+const spin = "func main\nspin:\n  jump spin\nend"
+
+// Sets a breakpoint on the line that the cursor is on.
+fn break_if(edit debugger: Debugger, condition: Str) {
+  debugger.press("c", "Stop at line")
+  debugger.press("{condition}\r", "stops if")
+}
+
+fn run_and_pause(edit debugger: Debugger, key: Str) {
+  debugger.press(key, "Any key pauses.")
+  debugger.watch_for(1s)
+  pressed = Clock.monotonic()
+  debugger.press(" ", "Paused.")
+  delay = Clock.monotonic() - pressed
+  if delay > 250ms { panic("{key} took {delay} to pause") }
+}
+
+fn main() {
+  var debugger = Debugger.open(spin)
+  break_if(edit debugger, "1+".repeat(496) + "1<0")
+  for key in ["r", "e", "R"] { run_and_pause(edit debugger, key) }
+  _ = debugger.quit()
+}
