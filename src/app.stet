@@ -64,6 +64,8 @@ pub type App {
   }
   // However long the program has run, nothing keeps the keys waiting for more than a few slices.
   claim every method { Machine.step.calls.size <= 3 * @budget }
+  // Nor does any number of conditions. Each call works out one term or operator of a condition.
+  claim every method { condition.evaluate.calls.size <= 5 * @budget + 2000 }
 
 pub fn App.new(title: Str, take program: Program, budget: Budget = slice_steps) -> App {
   proved require program.is_valid()
