@@ -1,9 +1,7 @@
 # Notes
 
 ## Open questions
-- **Should a condition be shorter?** It has up to 1,000 bytes, and a slice counts instructions, not
-  the work of conditions. The longest one, on a loop of one instruction, holds up a pause for about
-  six seconds. A lower limit or smaller slices would shorten that.
+None.
 
 ## Rules that must always hold
 1. When I go back to a step, every cell, stack value, frame and line of output is exactly what it
@@ -12,7 +10,8 @@
 3. A fault halts before the offending instruction changes anything.
 4. Selecting a value takes me to the very instruction, on the very step, that made it.
 5. The machine never gives a wrong number: arithmetic is exact, or it faults.
-6. No program can hang the debugger or use up my computer's memory, however many jumps I make.
+6. No program can hang the debugger or use up my computer's memory, however many jumps I make and
+   whatever conditions I set.
 7. `u` brings me back to exactly where I pressed Enter or, if I pause it, changes nothing.
 
 ## Other rules
@@ -38,6 +37,7 @@
 - `u` remembers every jump, and returns to the moment, pane and row of the latest one that it hasn't
   undone, whether that's ahead or behind. It passes every breakpoint and watch, and leaves them set.
   A long `u` says that it's under way. The mouse doesn't pause it.
+- A key pauses a run within about a quarter of a second, whatever conditions are set.
 - The key that pauses a move does nothing else, even if it's `q` or Ctrl-C.
 - A row that's too wide for its pane wraps, and each break in a number is marked with `…`. The two
   lines below the panes don't wrap, and end in `…` if they don't fit.

@@ -42,6 +42,12 @@ Every jump with Enter is remembered until `u` undoes it, and costs a few dozen b
 the run and however full the machine. `u` runs the program to that moment again, so it can take as
 long as running there from the start with no stops. If you pause it, it hasn't happened.
 
+A condition may have 1,000 bytes. It slows a run each time that it's worked out, by some 30
+microseconds for the longest, but it doesn't hold up the keys. `R` can take a few times as long as
+`r` where a long condition is met in bursts. Measured by hand, a key pauses a run in about 30 ms
+with the longest conditions. The slowest pause, with or without them, was about 0.3 s, on the
+fullest machine in a loop of calls that each open 256 locals.
+
 Measured by hand, a small program takes 3 MB, and one with 9,000 lines of output takes 51 MB after
 ten jumps or forty. The fullest machine took about 360 MB after a minute's run, and 470 MB once it
 had also made a long `u`.
@@ -117,7 +123,8 @@ These hold for every program that the assembler accepts. Each says where its pro
   limit, and what's kept for each has a fixed size, with no part of the machine in it.
 - **Waiting.** A long move goes in slices, and can be paused between them. However long the program
   has run, a slice runs at most 600,000 instructions, counting those that it replays to go back.
-  The work of conditions isn't counted. Left alone, `←`, Enter and `u` always arrive.
+  Whatever conditions are set, it works out at most 1,002,000 of their terms and operators. Left
+  alone, `←`, Enter and `u` always arrive.
 - **Panics.** The assembler can't panic on any text, and every address and name that it gives out is
   in range. Stepping, running, Enter and `u` can't panic either, with two exceptions. A step count
   past 2^56, which is decades of running, is checked at run time. That a condition is too short to
@@ -127,4 +134,3 @@ The proofs end at the methods in src/app.stet. These are only tested: which key 
 that a long move is continued until a key pauses it, all that's drawn or put into words, that the
 assembler accepts every correct program, and reading the file. Indexes in that code, and in the code
 that reads a condition, are checked at run time. Bytes and seconds aren't proved.
-NOTES.md has what long conditions can cost.

@@ -11,7 +11,7 @@ import ./wording
 
 part proofs/app
 
-// A slice of a move takes this many steps, which is a few milliseconds.
+// A slice of a move takes at most this many steps, which is a few milliseconds.
 const slice_steps = 200_000
 
 // `to_end` passes every stop.
@@ -182,8 +182,7 @@ pub fn App.continue_run(edit self) {
 
   // Each slice gets somewhere.
   claim if @move is some(:run(_)) and @timeline.now.steps == old @timeline.now.steps {
-    goal = max(@timeline.now.steps - @budget, 0)
-    @move == :run(:backward) and 0 < @replay.steps_to(goal) < (old @replay).steps_to(goal)
+    @move == :run(:backward) and @replay.has_progressed(old @replay, @timeline.now.steps, @budget)
   }
 
   some(:run(run)) = @move else return

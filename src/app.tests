@@ -35,6 +35,36 @@ test "a run that's paused and started again passes no stop" {
   expect app.now().steps == slice_steps + 1
 }
 
+// Continues the run that's under way until a slice moves, and returns by how many steps.
+fn App.slice_size(edit self) -> Int {
+  from = @now().steps
+  while @move is not none and @now().steps == from { @continue_run() }
+  (@now().steps - from).abs()
+}
+
+test "a long condition that isn't worked out doesn't slow a run" {
+  long = "1+".repeat(480) + "1<0"
+  (lines_down, text) = each((1, "{long}"), (0, "0 and {long}"))
+  var app = App.new("spin", assemble("func main\nagain: jump again\nend"), 1000)
+  app.move_cursor(lines_down)
+  app.break_if(text)
+  app.start_run(:forward)
+  for _ in 0..3 { expect app.slice_size() == 1000 }
+  app.start_run(:backward)
+  expect app.slice_size() == 1000
+}
+
+test "a run backward speeds up again once it's past a long condition" {
+  var app = App.new("spin", assemble("func main\nagain: jump again\nend"), 1000)
+  app.start_run(:to_end)
+  for _ in 1..10 { app.continue_run() }
+  app.break_if("step > 9900 and " + "1+".repeat(480) + "1<0")
+  app.start_run(:backward)
+  while app.now().steps > 9950 { expect app.slice_size() < 10 }
+  while app.now().steps > 5000 { app.continue_run() }
+  expect app.slice_size() >= 500
+}
+
 test "no breakpoint is set below the last instruction" {
   var app = App.new("short", assemble("func main\nend\n; the end"))
   app.move_cursor(1)

@@ -5,7 +5,7 @@ import ./assembler { name_bytes }
 import ./machine { Machine }
 import ./program { Array, Operator, Program }
 
-// This bounds how deeply parsing and evaluating recurse.
+// This bounds how deeply parsing and evaluating recurse, and how long evaluating takes.
 const max_bytes = 1000
 
 type Expression =
@@ -23,6 +23,19 @@ type Expression =
 
 // It can only be checked in the function that it was parsed for.
 pub type Condition { pub readonly text: Text, expression: Expression }
+  claim parts(@expression) <= 2000
+
+// How many terms and operators it has. Each that's worked out counts as one unit of work.
+spec fn parts(expression: Expression) -> Int {
+  claim result >= 1
+
+  1 + match expression {
+    :element(_, index) | :stack(index) => parts(index)
+    :compute(_, left, right) | :both(left, right) | :either(left, right) =>
+      parts(left) + parts(right)
+    :number(_) | :local(_, _) | :cell(_) | :height | :depth | :step => 0
+  }
+}
 
 // Why a condition can't be read, or can't be worked out at some moment.
 pub data Trouble { message: Text }
@@ -52,10 +65,17 @@ spec fn is_in_range(expression: Expression, cell_count: Int, local_count: Int) -
   }
 }
 
-// The parser has only moved along its input, and what it read there is in range.
+// The parser has only moved along its input. What it read there is in range, and has at most two
+// parts for each byte.
 spec fn Parser.has_read(self, before: Parser, expression: Expression) -> Bool {
+  @has_read_rest(before, expression, 0)
+}
+
+// The same, where the expression began `earlier` bytes before.
+spec fn Parser.has_read_rest(self, before: Parser, expression: Expression, earlier: Int) -> Bool {
   identical(@program, before.program)
     and @function == before.function
+    and parts(expression) <= 2 * (earlier + before.input.remaining() - @input.remaining())
     and if @program.has_valid_memory() and @program.functions.get(@function) is some(function) {
       is_in_range(expression, @program.cells.size, function.locals.size)
     } else {
@@ -174,7 +194,8 @@ fn Parser.index(edit self) -> Expression {
 
 // The program's own names come before the debugger's.
 fn Parser.named(edit self, name: Str) -> Expression {
-  claim if succeeds { @has_read(old self, result) }
+  proved require not name.is_empty()
+  claim if succeeds { @has_read_rest(old self, result, name.size) }
 
   match @program.place(@function, name) {
     some(:local(slot)) => :local(slot, name)
@@ -230,35 +251,41 @@ spec fn worth(expression: Expression, machine: Machine) -> Int? {
   }
 }
 
-pub fn Condition.holds(self, machine: Machine) -> Bool {
+// Adds the parts that it works out to `work`.
+pub fn Condition.holds(self, machine: Machine, edit work: Size) -> Bool {
+  proved require work <= 1 << 32
   proved require @is_in_range(machine.cells.size, machine.frame().locals.size)
   claim never panics except ["deep recursion"]
+  claim evaluate.calls.size == work - old work <= 2000
   claim if succeeds { @answer(machine) == result } else { @answer(machine) is none }
 
-  evaluate(@expression, machine) != 0
+  evaluate(@expression, machine, edit work) != 0
 }
 
-fn evaluate(expression: Expression, machine: Machine) -> Int {
+fn evaluate(expression: Expression, machine: Machine, edit work: Size) -> Int {
+  proved require work + parts(expression) <= 1 << 33
   proved require is_in_range(expression, machine.cells.size, machine.frame().locals.size)
   claim never panics except ["deep recursion"]
+  claim 1 + evaluate.calls.size == work - old work <= parts(expression)
   claim if succeeds {
     worth(expression, machine) == result
   } else {
     worth(expression, machine) is none
   }
 
+  work += 1
   match expression {
     :number(constant) => constant
     :local(slot, name) => machine.frame().locals[slot]?.number
       else fail Trouble { message: "{name} is unset" }
     :cell(cell) => machine.cells[cell].number
     :element(array, index) => {
-      at = evaluate(index, machine)
+      at = evaluate(index, machine, edit work)
       if not (0 <= at < array.size) { fail Trouble { message: "there's no {array.name}[{at}]" } }
       machine.cells[array.first_cell + at].number
     }
     :stack(index) => {
-      at = evaluate(index, machine)
+      at = evaluate(index, machine, edit work)
       if not (0 <= at < machine.stack.size) { fail Trouble { message: "there's no stack[{at}]" } }
       machine.stack[machine.stack.size - 1 - at].number
     }
@@ -266,14 +293,16 @@ fn evaluate(expression: Expression, machine: Machine) -> Int {
     :depth => machine.frames.size
     :step => machine.steps
     :compute(operator, left, right) => {
-      (a, b) = (evaluate(left, machine), evaluate(right, machine))
+      (a, b) = (evaluate(left, machine, edit work), evaluate(right, machine, edit work))
       arithmetic.compute(operator, a, b) catch problem {
         fail Trouble {
           message: if problem is :overflow { "it overflows" } else { "it divides by zero" },
         }
       }
     }
-    :both(left, right) => truth(evaluate(left, machine) != 0 and evaluate(right, machine) != 0)
-    :either(left, right) => truth(evaluate(left, machine) != 0 or evaluate(right, machine) != 0)
+    :both(left, right) =>
+      truth(evaluate(left, machine, edit work) != 0 and evaluate(right, machine, edit work) != 0)
+    :either(left, right) =>
+      truth(evaluate(left, machine, edit work) != 0 or evaluate(right, machine, edit work) != 0)
   }
 }

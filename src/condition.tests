@@ -6,7 +6,8 @@ const source = "cell c = 7, array a[2] = 5 6, func main, push 30, push 4, call f
 // Works a condition out at the `halt`, or says what's wrong with it.
 fn answer(text: Str) -> Text {
   built = assemble(source.replace(",", "\n")) catch _ { panic("the source is valid") }
-  "{evaluate(parse(text, built, 1).expression, film(built, 4)[4])}" catch trouble {
+  var work: Size = 0
+  "{evaluate(parse(text, built, 1).expression, film(built, 4)[4], edit work)}" catch trouble {
     trouble.message
   }
 }

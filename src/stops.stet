@@ -39,9 +39,11 @@ pub spec fn Stops.is_breaking(self, machine: Machine) -> Bool {
   test.answer(machine) != false
 }
 
-pub fn Stops.reason(self, program: Program, machine: Machine) -> Reason? {
-  proved require @fits(program) and machine.fits(program)
+// Adds the parts of a condition that it works out to `work`.
+pub fn Stops.reason(self, program: Program, machine: Machine, edit work: Size) -> Reason? {
+  proved require @fits(program) and machine.fits(program) and work <= 1 << 32
   claim never panics except ["deep recursion"]
+  claim condition.evaluate.calls.size == work - old work <= 2000
   claim (result is not none) == (@is_watching(program, machine) or @is_breaking(machine))
 
   // The reason that it gives is true.
@@ -60,7 +62,7 @@ pub fn Stops.reason(self, program: Program, machine: Machine) -> Reason? {
 
   breakpoint = try @breakpoints.get(machine.address)
   test = breakpoint.condition else return :breakpoint
-  is_met = test.holds(machine) catch trouble { return :unanswered(trouble) }
+  is_met = test.holds(machine, edit work) catch trouble { return :unanswered(trouble) }
   if is_met { :breakpoint } else { none }
 }
 

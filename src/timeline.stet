@@ -1,5 +1,6 @@
 // Moves a machine through time. To go back, it restores a checkpoint and replays the steps after
 // that. Checkpoints thin out with age, so a run of n steps keeps only about log n of them.
+import ./condition
 import ./machine { Machine, Value, is_made_between, out_of_time }
 import ./meaning { can_step }
 import ./program { Program }
@@ -97,9 +98,16 @@ fn is_worth_keeping(mark: Size, now: Size) -> Bool {
 // A move is made in slices of at most this many steps, so that the screen stays alive.
 pub type Budget = Int where 1 <= it <= 200_000
 
+// A slice of a run also ends once it has worked out this many parts of conditions.
+fn max_work(budget: Budget) -> Size { 5 * budget }
+
 // Going to a step may have any number of steps to replay. That's done on a copy of the timeline,
 // which waits here between slices, so dropping it gives the move up.
-pub type Replay { timeline: Timeline? }
+pub type Replay {
+  timeline: Timeline?,
+  // How many steps a run backward searches at once. It only affects speed.
+  span: Budget = 200_000,
+}
 
 pub fn Replay.new() -> Replay { Replay { timeline: none } }
 
@@ -114,6 +122,12 @@ pub spec fn Replay.steps_to(self, step: Int) -> Int {
   } else {
     step + 1
   }
+}
+
+// A run backward from `end` hasn't moved, but it has got nearer to searching, or will search less.
+pub spec fn Replay.has_progressed(self, before: Replay, end: Int, budget: Int) -> Bool {
+  start = max(end - min(@span, budget), 0)
+  @span < before.span or (@span == before.span and 0 < @steps_to(start) < before.steps_to(start))
 }
 
 // Returns false, and stays where it is, if the replay needs another slice.
@@ -185,12 +199,13 @@ pub spec fn is_stop(program: Program, stops: Stops, step: Int) -> Bool {
     and (stops.is_watching(program, state) or stops.is_breaking(state))
 }
 
-// Goes to the next moment that's a stop, if that's within `budget` steps.
+// Goes to the next moment that's a stop, if that's within one slice.
 pub fn Timeline.run_forward(edit self, stops: Stops, budget: Budget) -> Outcome {
   proved require stops.fits(@program.value)
   claim terminates
   claim never panics except [out_of_time, "deep recursion"]
   claim Machine.step.calls.size <= budget
+  claim if succeeds { condition.evaluate.calls.size <= 5 * budget + 2000 }
   claim identical(@program, old @program) and 0 <= @now.steps - old @now.steps <= budget
   claim every step in (old @now.steps + 1)..@now.steps { not is_stop(@program.value, stops, step) }
   claim (result is :stopped)
@@ -199,24 +214,33 @@ pub fn Timeline.run_forward(edit self, stops: Stops, budget: Budget) -> Outcome 
     state_after(@program.value, @now.steps + 1) is none and not can_step(@program.value, @now)
   }
 
-  claim if result is :unfinished { @now.steps == old @now.steps + budget }
+  // Only the conditions that it really meets make a slice shorter.
+  claim if result is :unfinished {
+    @now.steps == old @now.steps + budget
+      or (@now.steps > old @now.steps and condition.evaluate.calls.size >= 5 * budget)
+  }
 
+  var work: Size = 0
   for taken in 0..budget {
     // Each turn takes one step, to a moment that was no stop.
     invariant identical(@program, old @program) and @now.steps == old @now.steps + taken
     invariant Machine.step.calls.size <= taken
+    invariant condition.evaluate.calls.size == work < max_work(budget)
     invariant every step in (old @now.steps + 1)..=@now.steps {
       not is_stop(@program.value, stops, step)
     }
 
     if not @step_forward() { return :at_edge }
-    if stops.reason(@program.value, @now) is not none { return :stopped }
+    if stops.reason(@program.value, @now, edit work) is not none { return :stopped }
+    if work >= max_work(budget) { break }
   }
 
   :unfinished
 }
 
-// Goes to the last earlier moment that's a stop, if that's within `budget` steps.
+// Goes to the last earlier moment that's a stop, if that's within one slice. The steps before now
+// can only be searched forward, so a search that's cut short can't tell which stop is the last.
+// Then the run stays where it is, and the next slice tries fewer steps.
 pub fn Timeline.run_backward(
   edit self,
   stops: Stops,
@@ -227,6 +251,7 @@ pub fn Timeline.run_backward(
   claim terminates
   claim never panics except [out_of_time, "deep recursion"]
   claim Machine.step.calls.size <= 3 * budget
+  claim if succeeds { condition.evaluate.calls.size <= 5 * budget + 2000 }
   claim replay.is_of(@program)
   claim identical(@program, old @program) and 0 <= old @now.steps - @now.steps <= budget
   claim every step in (@now.steps + 1)..(old @now.steps) {
@@ -236,15 +261,26 @@ pub fn Timeline.run_backward(
   claim (result is :stopped)
     == (@now.steps < old @now.steps and is_stop(@program.value, stops, @now.steps))
   claim if result is :at_edge { @now.steps == 0 }
-  claim if result is :unfinished and @now.steps != old @now.steps - budget {
-    goal = max(@now.steps - budget, 0)
-    identical(self, old self) and 0 < replay.steps_to(goal) < (old replay).steps_to(goal)
+  spec span = min(old replay.span, budget)
+  claim if result is :unfinished and @now.steps != old @now.steps - span {
+    @now.steps == old @now.steps and replay.has_progressed(old replay, @now.steps, budget)
   }
 
+  // Only the conditions that it really meets make the next slice shorter.
+  claim replay.span >= span or condition.evaluate.calls.size >= 5 * budget
+
   end = @now.steps
-  start = max(end - budget, 0)
+  start = max(end - min(replay.span, budget), 0)
   if not @go_to(start, edit replay, budget) { return :unfinished }
-  if @last_stop_before(end, stops) is some(stop) {
+  search = @search_before(end, stops, budget)
+  if search.reach < end {
+    replay.span = min(search.reach - start, end - search.reach)
+    @replay_to(end)
+    return :unfinished
+  }
+
+  if search.work < max_work(budget) / 2 { replay.span = min(2 * replay.span, budget) }
+  if search.last_stop is some(stop) {
     @replay_to(stop)
     return :stopped
   }
@@ -252,27 +288,35 @@ pub fn Timeline.run_backward(
   if start == 0 { :at_edge } else { :unfinished }
 }
 
-// Looks at each moment from now until just before `end`.
-fn Timeline.last_stop_before(self, end: Size, stops: Stops) -> Size? {
+// What was found in the moments before step `reach`.
+type Search { last_stop: Size?, reach: Size, work: Size }
+
+// Looks at each moment from now until just before `end`, or until it has done a slice's work.
+fn Timeline.search_before(self, end: Size, stops: Stops, budget: Budget) -> Search {
   proved require stops.fits(@program.value)
   proved require @now.steps <= end and state_after(@program.value, end) is not none
   claim terminates
   claim never panics except [out_of_time, "deep recursion"]
   claim Machine.step.calls.size <= end - @now.steps
-  claim @is_last_stop(result, end, stops)
+  claim if succeeds { condition.evaluate.calls.size <= 5 * budget + 2000 }
+  claim result.reach == end
+    or (@now.steps < result.reach < end and condition.evaluate.calls.size >= 5 * budget)
+  claim @is_last_stop(result.last_stop, result.reach, stops)
 
-  var ahead = copy @now, latest: Size? = none
-  while ahead.steps < end {
+  var ahead = copy @now, latest: Size? = none, work: Size = 0
+  while ahead.steps < end and work < max_work(budget) {
     invariant @now.steps <= ahead.steps <= end and state_after(@program.value, ahead.steps) == ahead
     invariant @is_last_stop(latest, ahead.steps, stops)
     invariant Machine.step.calls.size <= ahead.steps - @now.steps
+    invariant condition.evaluate.calls.size == work <= max_work(budget) + 2000
+    invariant ahead.steps > @now.steps or work == 0
 
-    if stops.reason(@program.value, ahead) is not none { latest = ahead.steps }
+    if stops.reason(@program.value, ahead, edit work) is not none { latest = ahead.steps }
     proof passes_every_step(@program.value, ahead.steps + 1, end)
     ahead.step(@program.value) catch _ { panic("a step that ran before has to run again") }
   }
 
-  latest
+  Search { last_stop: latest, reach: ahead.steps, work }
 }
 
 spec fn Timeline.is_last_stop(self, found: Size?, end: Int, stops: Stops) -> Bool {

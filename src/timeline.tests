@@ -141,6 +141,25 @@ test "a condition stops at the same moments both ways" (
   })
 }
 
+test "long conditions on any instructions stop at the same moments both ways" (
+  pieces: List<Piece>,
+  lengths: List<u8>,
+  period: u8,
+  budget: u8,
+) {
+  built = generated(pieces)
+  var stops = Stops {}
+  for address, length in lengths.first_items(built.code.size) {
+    text = "0+".repeat(length) + "step % {Int(period) + 1} == 0"
+    test = condition.parse(text, built, built.code[address].function)
+    stops.breakpoints[address] = Breakpoint { condition: test }
+  }
+
+  check_both_directions(built, stops, Int(budget) + 1, (states, step) => {
+    states[step].address < lengths.size and step % (Int(period) + 1) == 0
+  })
+}
+
 test "a watch stops just before each change, both ways" (
   pieces: List<Piece>,
   cells: List<Small>,

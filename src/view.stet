@@ -191,7 +191,8 @@ fn status_line(app: App) {
     ]
     none => {
       next = emphasis("Next: {wording.next_step(program, now)}.", :usual)
-      if app.stops.reason(program, now) is some(reason) {
+      var work: Size = 0
+      if app.stops.reason(program, now, edit work) is some(reason) {
         [emphasis("{wording.stop(reason, program)} ", :magenta), next]
       } else {
         [next]

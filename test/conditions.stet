@@ -18,9 +18,33 @@ fn run_and_pause(edit debugger: Debugger, key: Str) {
   if delay > 250ms { panic("{key} took {delay} to pause") }
 }
 
-fn main() {
+fn check_pauses() {
   var debugger = Debugger.open(spin)
   break_if(edit debugger, "1+".repeat(496) + "1<0")
   for key in ["r", "e", "R"] { run_and_pause(edit debugger, key) }
   _ = debugger.quit()
+}
+
+// Each of these runs takes many slices.
+fn check_stops() {
+  var debugger = Debugger.open(spin)
+  break_if(edit debugger, "1+".repeat(479) + "1==step%100000")
+  for (key, step) in [
+    ("r", "480"),
+    ("r", "100,480"),
+    ("r", "200,480"),
+    ("R", "100,480"),
+    ("R", "480"),
+  ] {
+    debugger.press(key, "step {step} of")
+    debugger.wait_for("Breakpoint.")
+  }
+
+  debugger.press("R", "This is the start")
+  _ = debugger.quit()
+}
+
+fn main() {
+  check_pauses()
+  check_stops()
 }

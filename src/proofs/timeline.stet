@@ -7,17 +7,17 @@ pub fn returns_to_its_stop(take timeline: Timeline, stops: Stops, budget: Budget
   claim result
 
   before = copy timeline.now
-  if stops.reason(timeline.program.value, before) is none { return true }
+  var work: Size = 0
+  if stops.reason(timeline.program.value, before, edit work) is none { return true }
   if timeline.run_forward(stops, budget) is not :stopped { return true }
   spec after = timeline
   var replay = Replay()
   loop {
-    invariant identical(timeline, after) and replay.is_of(timeline.program)
+    invariant identical(timeline.program, after.program) and replay.is_of(timeline.program)
+    invariant before.steps < timeline.now.steps <= after.now.steps
 
-    from = timeline.now.steps
     outcome = timeline.run_backward(stops, edit replay, budget)
-    if outcome is :unfinished and timeline.now.steps == from { continue }
-    return outcome is :stopped and timeline.now == before
+    if outcome is not :unfinished { return outcome is :stopped and timeline.now == before }
   }
 }
 
