@@ -3,10 +3,10 @@ import ./driver { Debugger }
 
 const spin = "func main\nspin:\n  jump spin\nend"
 
-// Sets a breakpoint on the line that the cursor is on.
+// Sets a breakpoint on the line that the cursor is on, and pastes its condition.
 fn break_if(edit debugger: Debugger, condition: Str) {
   debugger.press("c", "Stop at line")
-  debugger.press("{condition}\r", "stops if")
+  debugger.press("\x1b[200~{condition}\x1b[201~\r", "stops if")
 }
 
 fn run_and_pause(edit debugger: Debugger, key: Str) {
@@ -22,6 +22,20 @@ fn check_pauses() {
   var debugger = Debugger.open(spin)
   break_if(edit debugger, "1+".repeat(496) + "1<0")
   for key in ["r", "e", "R"] { run_and_pause(edit debugger, key) }
+  _ = debugger.quit()
+}
+
+// Each of these conditions has about as many parts as one can.
+fn check_pauses_with_many() {
+  count = 600
+  var debugger =
+    Debugger.open("func main\nspin:\n{"push 1\npop\n".repeat(count / 2)}jump spin\nend")
+  for done in 0..count {
+    break_if(edit debugger, "-".repeat(994) + "step<0")
+    debugger.press("\x1b[B", "Line {done + 4}:")
+  }
+
+  for key in ["e", "r", "R"] { run_and_pause(edit debugger, key) }
   _ = debugger.quit()
 }
 
@@ -46,5 +60,6 @@ fn check_stops() {
 
 fn main() {
   check_pauses()
+  check_pauses_with_many()
   check_stops()
 }
