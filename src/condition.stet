@@ -22,8 +22,12 @@ type Expression =
   | either(Expression, Expression)
 
 // It can only be checked in the function that it was parsed for.
-pub type Condition { pub readonly text: Text, expression: Expression }
-  claim parts(@expression) <= 2000
+pub type Condition {
+  pub readonly text: Text,
+  // It's shared, since every event on the screen copies all the breakpoints.
+  expression: Frozen<Expression>,
+}
+  claim parts(@expression.value) <= 2000
 
 // How many terms and operators it has. Each that's worked out counts as one unit of work.
 spec fn parts(expression: Expression) -> Int {
@@ -49,7 +53,7 @@ pub spec fn Condition.fits(self, program: Program, function: Int) -> Bool {
 }
 
 pub spec fn Condition.is_in_range(self, cell_count: Int, local_count: Int) -> Bool {
-  is_in_range(@expression, cell_count, local_count)
+  is_in_range(@expression.value, cell_count, local_count)
 }
 
 spec fn is_in_range(expression: Expression, cell_count: Int, local_count: Int) -> Bool {
@@ -102,7 +106,7 @@ pub fn parse(text: Str, program: Program, function: Size) -> Condition {
     fail parser.expected(if next == '=' { "`==`" } else { "`and`, `or` or the end" })
   }
 
-  Condition { text: text.trim(), expression }
+  Condition { text: text.trim(), expression: Frozen.of(expression) }
 }
 
 fn Parser.expected(self, what: Str) -> Trouble {
@@ -216,7 +220,7 @@ fn Parser.named(edit self, name: Str) -> Expression {
 
 // Whether the condition is true at this moment, or none if it has no answer.
 pub spec fn Condition.answer(self, machine: Machine) -> Bool? {
-  (try worth(@expression, machine)) != 0
+  (try worth(@expression.value, machine)) != 0
 }
 
 // What an expression means, in exact arithmetic.
@@ -259,7 +263,7 @@ pub fn Condition.holds(self, machine: Machine, edit work: Size) -> Bool {
   claim evaluate.calls.size == work - old work <= 2000
   claim if succeeds { @answer(machine) == result } else { @answer(machine) is none }
 
-  evaluate(@expression, machine, edit work) != 0
+  evaluate(@expression.value, machine, edit work) != 0
 }
 
 fn evaluate(expression: Expression, machine: Machine, edit work: Size) -> Int {

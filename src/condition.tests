@@ -7,7 +7,7 @@ const source = "cell c = 7, array a[2] = 5 6, func main, push 30, push 4, call f
 fn answer(text: Str) -> Text {
   built = assemble(source.replace(",", "\n")) catch _ { panic("the source is valid") }
   var work: Size = 0
-  "{evaluate(parse(text, built, 1).expression, film(built, 4)[4], edit work)}" catch trouble {
+  "{evaluate(parse(text, built, 1).expression.value, film(built, 4)[4], edit work)}" catch trouble {
     trouble.message
   }
 }
@@ -144,6 +144,6 @@ test "any condition reads back as it was written" (parts: List<Part>) {
   var trees = List<Written>()
   for part in parts.first_items(30) { grow(edit trees, part) }
   for tree in trees {
-    expect parse(tree.text, built, 1).expression == tree.expression
+    expect parse(tree.text, built, 1).expression.value == tree.expression
   }
 }
