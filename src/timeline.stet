@@ -222,10 +222,12 @@ pub fn Timeline.run_forward(edit self, stops: Stops, budget: Budget) -> Outcome 
 
   var work: Size = 0
   for taken in 0..budget {
-    // Each turn takes one step, to a moment that was no stop.
+    // Each turn takes one step.
     invariant identical(@program, old @program) and @now.steps == old @now.steps + taken
     invariant Machine.step.calls.size <= taken
     invariant condition.evaluate.calls.size == work < max_work(budget)
+
+    // None of the moments so far was a stop.
     invariant every step in (old @now.steps + 1)..=@now.steps {
       not is_stop(@program.value, stops, step)
     }
