@@ -27,10 +27,11 @@ pub fn Debugger.open(source: Str) -> Debugger {
 
 fn Debugger.shown(self) -> Text { @screen.frame(0).text() }
 
-// Plays the program's output on the screen, until that shows `text`.
+// Plays the program's output on the screen, until a whole frame shows `text`. A read can end
+// partway through a frame, and then the lower rows are still those of the frame before.
 pub fn Debugger.wait_for(edit self, text: Str) {
   terminal = Exec.stream(@child, :input) else panic("it has no terminal")
-  while not @shown().contains(text) {
+  while @screen.is_updating() or not @shown().contains(text) {
     output = tasks.limit_waits(30s, () => terminal.next()) catch _ { none }
     _ = @screen.push(output else panic("it didn't show {text}, but {@shown()}"))
   }
