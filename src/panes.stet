@@ -1,6 +1,7 @@
 // The rows that show a machine's state. They're made one at a time, since few are on the screen.
 import ./machine { Frame, Machine, Origin, Value }
 import ./program { Program }
+import ./travel { Location }
 
 pub table Pane | title: Str | when_empty: Str {
   stack        | "Stack"    | "empty"
@@ -12,6 +13,8 @@ pub table Pane | title: Str | when_empty: Str {
 pub data Row {
   label: Text,
   number: Int? = none,
+  // Where the row's value is, if it has one.
+  location: Location? = none,
   // What made the row's value, or its frame or text.
   origin: Origin? = none,
   // It belongs to a function that's waiting for a call to return.
@@ -110,18 +113,18 @@ pub fn row(pane: Pane, index: Size, program: Program, machine: Machine) -> Row {
       position = machine.stack.size - 1 - index
       label = if index == 0 { "top" } else { "[{index}]" }
       Row {
-        ..value_row(label, machine.stack[position]),
+        ..value_row(label, machine.stack[position], :stack(position)),
         is_suspended: position < machine.frame().floor,
       }
     }
     :frames => frames_row(index, program, machine)
-    :memory => value_row(program.cells[index].name, machine.cells[index])
+    :memory => value_row(program.cells[index].name, machine.cells[index], :cell(index))
     :output => {
       line = machine.output[index]
       (:print(text) | :say(text)) =
         program.code[line.printed.address].op else panic("only print and say write lines")
       if line.value is some(value) {
-        value_row(text, value)
+        value_row(text, value, :line(index))
       } else {
         Row { label: text, origin: :made(line.printed) }
       }
@@ -129,8 +132,21 @@ pub fn row(pane: Pane, index: Size, program: Program, machine: Machine) -> Row {
   }
 }
 
-fn value_row(label: Str, value: Value) -> Row {
-  Row { label, number: value.number, origin: value.origin }
+// The pane and the row that show the value at `location`.
+pub fn row_of(location: Location, machine: Machine) -> (Pane, Size) {
+  require travel.value_at(machine, location) is not none
+
+  match location {
+    :stack(position) => (:stack, machine.stack.size - 1 - position)
+    :local(depth, slot) =>
+      (:frames, machine.frames[depth + 1..].sum(newer => 1 + newer.locals.size) + 1 + slot)
+    :cell(cell) => (:memory, cell)
+    :line(index) => (:output, index)
+  }
+}
+
+fn value_row(label: Str, value: Value, location: Location) -> Row {
+  Row { label, number: value.number, location, origin: value.origin }
 }
 
 fn frames_row(index: Size, program: Program, machine: Machine) -> Row {
@@ -145,7 +161,7 @@ fn frames_row(index: Size, program: Program, machine: Machine) -> Row {
 
     if rest <= frame.locals.size {
       return Row {
-        ..frame_row(rest, program, frame),
+        ..frame_row(rest, program, frame, depth),
         is_suspended: depth < machine.frames.size - 1,
       }
     }
@@ -157,7 +173,7 @@ fn frames_row(index: Size, program: Program, machine: Machine) -> Row {
 }
 
 // A frame has a heading, and then a row for each local.
-inline fn frame_row(index: Int, program: Program, frame: Frame) -> Row {
+inline fn frame_row(index: Int, program: Program, frame: Frame, depth: Size) -> Row {
   function = program.functions[frame.function]
   if index == 0 {
     call = frame.call else return Row { label: function.name }
@@ -169,7 +185,7 @@ inline fn frame_row(index: Int, program: Program, frame: Frame) -> Row {
 
   label = "  {function.locals[index - 1]}"
   if frame.locals[index - 1] is some(value) {
-    value_row(label, value)
+    value_row(label, value, :local(depth, index - 1))
   } else {
     Row { label: "{label} (unset)" }
   }
