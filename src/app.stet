@@ -71,7 +71,7 @@ pub fn App.new(title: Str, take program: Program, budget: Budget = slice_steps) 
   proved require program.is_valid()
 
   var app = App { title, timeline: Timeline.new(program), budget }
-  app.follow()
+  app.show_newest()
   app
 }
 
@@ -103,7 +103,7 @@ pub fn App.step_forward(edit self) {
     == (old self).now().steps + if can_step(@program(), (old self).now()) { 1 } else { 0 }
 
   _ = @timeline.step_forward()
-  @follow()
+  @show_newest()
 }
 
 pub fn App.step_back(edit self) {
@@ -130,7 +130,7 @@ fn App.go_to(edit self, step: Size, move: Move) -> Bool {
 
   has_arrived = @timeline.go_to(step, edit @replay, @budget)
   @move = if has_arrived { none } else { move }
-  if has_arrived { @follow() }
+  if has_arrived { @show_newest() }
   has_arrived
 }
 
@@ -139,7 +139,7 @@ pub fn App.go_to_start(edit self) {
   claim @now().steps == 0
 
   @timeline.rewind(0)
-  @follow()
+  @show_newest()
 }
 
 spec fn App.stops_at(self, run: Run, step: Int) -> Bool {
@@ -194,7 +194,7 @@ pub fn App.continue_run(edit self) {
 
   if outcome is not :unfinished { @move = none }
   if outcome is :at_edge and run is :backward { @notice = "This is the start of the program." }
-  @follow()
+  @show_newest()
 }
 
 pub fn App.pause(edit self) {
@@ -398,7 +398,7 @@ pub fn App.return_from_origin(edit self) -> Pane? {
 }
 
 // Brings the newest of everything into view, after a move in time.
-fn App.follow(edit self) {
+fn App.show_newest(edit self) {
   @furthest = max(@furthest, @now().steps)
   @cursor = @current_line()
   @selected[Int(Pane.stack)] = 0
