@@ -5,8 +5,10 @@ import ./machine { Machine, is_made_between, out_of_time }
 import ./meaning { can_step }
 import ./panes { Pane, Row, Subject }
 import ./program { Program }
+import ./search { Lookahead }
 import ./stops { Breakpoint, Stops }
 import ./timeline { Budget, Replay, Timeline, is_stop, state_after, stays_open }
+import ./travel { Location }
 import ./wording
 
 part proofs/app
@@ -18,12 +20,17 @@ const slice_steps = 200_000
 pub type Run = forward | backward | to_end
 
 // These can take more than one slice. Apart from a run, each has changed nothing until it arrives.
-pub type Move = run(Run) | step_back | jump_to_origin(Pane) | return_from_origin
+pub type Move =
+  | run(Run)
+  | step_back
+  | jump_to_origin(Pane)
+  | follow_forward(Pane)
+  | return_from_origin
 
 // A condition that's being typed, for the breakpoint at `address`.
 pub data Draft { address: Size, text: Text, problem: Text = "" }
 
-// Where the user was before a jump to an origin. The step is enough to make the machine again.
+// Where the user was before a jump. The step is enough to make the machine again.
 type Bookmark { step: Size, pane: Pane, row: Size }
 
 // There can be any number of jumps, so what's kept for each has to be plain: it can't own or share
@@ -37,6 +44,7 @@ pub type App {
   // The move that's under way, whose method has to be called again.
   pub readonly move: Move? = none,
   replay: Replay = Replay(),
+  lookahead: Lookahead? = none,
   budget: Budget,
   // The furthest step that has been reached.
   pub readonly furthest: Size = 0,
@@ -57,7 +65,9 @@ pub type App {
   }
   claim every method { identical(@timeline.program, old @timeline.program) }
   // Whatever else the user does after a jump, the way back is kept.
-  claim every method except [jump_to_origin, return_from_origin] { identical(@trail, old @trail) }
+  claim every method except [jump_to_origin, follow_forward, return_from_origin] {
+    identical(@trail, old @trail)
+  }
   // No move in time loses a breakpoint or a watch, or brings an old one back.
   claim every method except [toggle_breakpoint, toggle_watch, accept_condition] {
     identical(@stops, old @stops)
@@ -90,9 +100,9 @@ pub fn App.move_cursor(edit self, lines: Int) {
 
 pub fn App.select(edit self, pane: Pane, row: Size) {
   // A jump that's under way never goes on toward some other value.
-  claim @move is not some(:jump_to_origin(_))
+  claim @move is not some(:jump_to_origin(_) | :follow_forward(_))
 
-  if @move is some(:jump_to_origin(_)) { @pause() }
+  if @move is some(:jump_to_origin(_) | :follow_forward(_)) { @pause() }
   @selected[Int(pane)] = row
   @notice.clear()
 }
@@ -202,6 +212,7 @@ pub fn App.pause(edit self) {
 
   @move = none
   @replay = Replay()
+  @lookahead = none
   @notice = "Paused."
 }
 
@@ -346,7 +357,7 @@ pub fn App.jump_to_origin(edit self, pane: Pane) -> Bool {
     return false
   }
 
-  bookmark = Bookmark { step: @now().steps, pane, row: @selected[Int(pane)] }
+  bookmark = @bookmark(pane)
   step = if origin is :made(execution) { execution.step } else { 0 }
   if not @go_to(step, :jump_to_origin(pane)) { return false }
   @trail.push(bookmark)
@@ -361,12 +372,52 @@ pub fn App.jump_to_origin(edit self, pane: Pane) -> Bool {
   true
 }
 
+// Goes on to just before the next step that touches the selected value, and returns the pane where
+// that's now selected. Returns none if it stays, or needs another slice.
+pub fn App.follow_forward(edit self, pane: Pane) -> Pane? {
+  row = @selected_row(pane) else return none
+  start = row.location else {
+    @notice = "There's no value to follow."
+    return none
+  }
+
+  var ahead = @lookahead.take() else Lookahead(@timeline, start)
+  if ahead.start != start or ahead.from != @now().steps { ahead = Lookahead(@timeline, start) }
+  if not ahead.advance(@budget) {
+    @move = :follow_forward(pane)
+    @lookahead = ahead
+    return none
+  }
+
+  @move = none
+  (location, stays) = (ahead.location, ahead.timeline.now.steps == ahead.from)
+  @notice = wording.fate(row, location, stays, @program(), ahead.timeline.now)
+  if stays { return none }
+  @trail.push(@bookmark(pane))
+  @timeline = ahead.timeline
+  @show_newest()
+  @select_value(location)
+}
+
+fn App.bookmark(self, pane: Pane) -> Bookmark {
+  Bookmark { step: @now().steps, pane, row: @selected[Int(pane)] }
+}
+
+// Returns the pane that it's in.
+fn App.select_value(edit self, location: Location) -> Pane {
+  proved require travel.value_at(@timeline.now, location) is not none
+
+  (pane, row) = panes.row_of(location, @now())
+  @selected[Int(pane)] = row
+  pane
+}
+
 // This is the bookmark's moment, with its row selected.
 spec fn App.is_at(self, mark: Bookmark) -> Bool {
   @timeline.now.steps == mark.step and @selected[Int(mark.pane)] == mark.row
 }
 
-// Undoes the latest jump to an origin, and returns the pane that it was made from. Returns none if
+// Undoes the latest jump, and returns the pane that it was made from. Returns none if
 // there's no such jump, or it needs another slice.
 pub fn App.return_from_origin(edit self) -> Pane? {
   claim never panics except [out_of_time]

@@ -16,6 +16,29 @@ pub const prints_and_counts = """
   end
   """
 
+// It should exchange two cells and end with 5. It ends with 3, at step 14.
+pub const bad_exchange = """
+  array a[2] = 5 3
+  func main, push 0, push 1, call exchange, push 1, load a[], end
+  func exchange i j
+    load i, load j, load a[], store a[]
+    load j, load i, load a[], store a[]
+  end
+  """
+
+// It faults at step 13.
+pub const sevens = """
+  cell c = 7
+  func main, push 7, push 7, swap, over, store c, call less, print, load c, push 0, div, end
+  func less x y, load x, load y, sub, end
+  """
+
+// Prints 0, 1 and 2, and finishes at step 25.
+pub const prints_on_return = """
+  func main, push 2, call down, end
+  func down n, load n, jz done, load n, push 1, sub, call down, done:, load n, print, end
+  """
+
 pub type Small = Int where 0 <= it <= 2
 
 // Most pieces push what they need, so that a generated program runs for a while before it faults.

@@ -311,6 +311,7 @@ test "no keys on any size of screen cause a panic" (
     down,
     "\t",
     "\r",
+    "f",
     "u",
     "R",
     "s",
@@ -437,6 +438,114 @@ test "each fault is put in the program's own terms" {
   )
   var screen = open("array a[2], func main, {lines}, end".replace(",", "\n"))
   expect shows(screen.press("r"), expected)
+}
+
+// The program has commas between its lines.
+fn open_lines(lines: Str, budget: Budget = 200_000) -> Screen {
+  open(lines.replace(",", "\n"), budget)
+}
+
+fn Screen.select(edit self, pane: Pane, row: Size) {
+  @focus(pane)
+  _ = @press(home + down.repeat(row))
+}
+
+// The step and the label of the row that has the focus, as in "13 a[1]".
+fn Screen.position(self) -> Text {
+  pane = Pane.from_name(@session.focused_name() else "") else return "{@app.now().steps}"
+  "{@app.now().steps} {(@app.selected_row(pane)?.label else "").trim()}"
+}
+
+// Presses the key once for each position that it should come to, and returns the last screen.
+fn Screen.visit(edit self, key: Str, positions: [Str]) -> Text {
+  for position in positions {
+    _ = @finish(key)
+    expect @position() == position
+  }
+
+  @press("")
+}
+
+test "f stops before a value is overwritten, and staying there isn't a jump" {
+  var screen = open_lines(samples.bad_exchange, each(1, 200_000))
+  screen.select(:memory, 0)
+  expect shows(screen.visit("f", ["6 a[0]"]), "5 is about to be overwritten, which ends it.")
+  expect shows(screen.visit("f", ["6 a[0]"]), "The value ends here: 5 is about to be overwritten.")
+  expect shows(screen.visit("u", ["0 a[0]", "0 a[0]"]), "There's no jump to return from.")
+}
+
+test "f follows an argument past every stop, and leaves them set" {
+  var screen = open_lines(samples.bad_exchange, each(1, 200_000))
+  expect shows(screen.press(down.repeat(8) + "bww"), "●11 load j")
+  _ = screen.press(right)
+  screen.select(:stack, 0)
+  expect shows(screen.visit("f", ["2 [1]"]), "0 is about to be moved from stack[1] to i.")
+  expect shows(screen.visit("f", ["3 i", "8 i"]), "0 is about to be copied from i to the top.")
+  expect shows(screen.visit("f", ["11 i", "11 i"]), "The value ends here")
+  expect shows(screen.visit("R", ["6 exchange ← line 5"]), "Watch: a[0] goes from 5 to 3.")
+  expect shows(screen.visit("R", ["4 exchange ← line 5"]), "Breakpoint.")
+}
+
+test "f keeps to one seven among many" {
+  var screen = open_lines(samples.sevens, each(1, 200_000))
+  _ = screen.press(right + "\t")
+  expect shows(screen.visit("f", ["2 [1]"]), "7 is about to be moved from stack[1] to the top.")
+  expect shows(screen.visit("f", ["5 top", "7 y", "9 y"]), "7 is about to be thrown away")
+}
+
+test "f arrives at the last moment if nothing touches the value, and stays there" {
+  var screen = open_lines(samples.sevens, each(1, 200_000))
+  _ = screen.press(right.repeat(12) + "\t")
+  for _ in 0..2 {
+    expect shows(screen.visit("f", ["13 [1]"]), "Nothing more touches 7 before the program faults.")
+  }
+
+  expect shows(screen.visit("u", ["12 top", "12 top"]), "There's no jump to return from.")
+}
+
+test "f follows a value into the output, and the first frame's locals never end" {
+  (line, position) = each(("print", "3 "), ("store x", "3 x"))
+  var screen = open_lines("func main, local x, push 4, {line}, push 4, end")
+  _ = screen.press(right + "\t")
+  expect shows(screen.visit("f", [position]), "Nothing more touches 4 before the program finishes.")
+  expect screen.session.focused_name() == if line == "print" { "output" } else { "frames" }
+}
+
+test "f keeps to the local of one call" {
+  var screen = open_lines(samples.prints_on_return, each(1, 200_000))
+  _ = screen.press(right.repeat(14))
+  screen.select(:frames, 5)
+  expect shows(screen.visit("f", ["22 n"]), "2 is about to be copied from n to the top.")
+  _ = screen.visit("u", ["14 n"])
+  expect screen.app.selected_row(:frames)?.number == 2
+}
+
+test "f has nothing to follow on a frame, a line from say or an unset local" {
+  var screen = open_lines("func main, say \"hi\", call f, end, func f, local x, push 1, end")
+  _ = screen.press(right.repeat(2))
+  (pane, row) = each((Pane.frames, 0), (Pane.frames, 1), (Pane.frames, 2), (Pane.output, 0))
+  screen.select(pane, row)
+  expect shows(screen.visit("f", [screen.position()]), "There's no value to follow.")
+  expect shows(screen.press("u"), "There's no jump to return from.")
+}
+
+test "with the code or an empty pane selected, following does what Enter does" {
+  var screen = open("func main\n push 1\nend")
+  _ = screen.press("\t".repeat(each(0, 1, 3, 4)))
+  expect screen.press("\r") == screen.press("f")
+  expect shows(screen.press("u"), "There's no jump to return from.")
+}
+
+test "a long f can be paused by any key, and then it hasn't happened" {
+  var screen = open_lines("cell c, func main, push 7, store c, spin: jump spin, end", 100)
+  _ = screen.press(right + "\t")
+  before = screen.press("x")
+  expect shows(screen.press("f"), "Following the value forward. Any key pauses.")
+  for _ in 0..each(0, 3) { expect shows(screen.wait(), "step 1 of 1 seen") }
+  expect shows(screen.press(each(" ", "f", "q", "\x03")), "Paused.")
+  _ = screen.wait()
+  expect screen.press("x") == before and not screen.session.has_quit()
+  expect shows(screen.press("u"), "There's no jump to return from.")
 }
 
 type Action =

@@ -1,8 +1,9 @@
 // Says in words what the machine is about to do, and where its values came from.
 import ./machine { Fault, Machine, max_frames, max_output, max_stack }
 import ./panes { Row }
-import ./program { Operator, Place, Program }
+import ./program { Op, Operator, Place, Program }
 import ./stops { Reason }
+import ./travel { Location }
 
 pub fn fault(reason: Fault, program: Program, machine: Machine) -> Text {
   function = program.functions[machine.frame().function]
@@ -83,5 +84,55 @@ pub fn origin(row: Row, program: Program) -> Text? {
   match try row.origin {
     :made(execution) => "{subject(row)} was made on line {program.line_number(execution.address)}, at step {execution.step.with_commas()}."
     :declared(cell) => "{subject(row)} was declared on line {program.cells[cell].line + 1}."
+  }
+}
+
+// Says what's about to happen to the row's value, which is now at `location`. Either the next step
+// touches it, or there's no next step.
+pub fn fate(row: Row, location: Location, stays: Bool, program: Program, machine: Machine) -> Text {
+  proved require machine.fits(program)
+
+  if machine.halt(program) is some(halt) {
+    verb = if halt is :finished { "finishes" } else { "faults" }
+    return "Nothing more touches {subject(row)} before the program {verb}."
+  }
+
+  touch = travel.fate(program, machine, location) else panic("the next step touches it")
+  (verb, to) = match touch {
+    :copied(to) => ("copied", to)
+    :moved(to) => ("moved", to)
+    :ended => {
+      event = "{subject(row)} is about to be {ending(program.code[machine.address].op, location)}"
+      return if stays { "The value ends here: {event}." } else { "{event}, which ends it." }
+    }
+  }
+
+  "{subject(row)} is about to be {verb} from {location_name(location, program, machine)} to {location_name(to, program, machine)}."
+}
+
+fn ending(op: Op, location: Location) -> Str {
+  if op is :pop | :ret {
+    "thrown away"
+  } else if location is :stack(_) {
+    "used up"
+  } else {
+    "overwritten"
+  }
+}
+
+// The location may be one that the next step is about to add.
+fn location_name(location: Location, program: Program, machine: Machine) -> Text {
+  match location {
+    :stack(position) => {
+      depth = machine.stack.size - 1 - position
+      if depth <= 0 { "the top" } else { "stack[{depth}]" }
+    }
+    :local(depth, slot) => {
+      op = program.code[machine.address].op
+      function = if op is :call(callee) { callee } else { machine.frames[depth].function }
+      program.functions[function].locals[slot]
+    }
+    :cell(cell) => program.cells[cell].name
+    :line(_) => "the output"
   }
 }
