@@ -5,7 +5,7 @@ import ./machine { Machine, is_made_between, out_of_time }
 import ./meaning { can_step }
 import ./panes { Pane, Row, Subject }
 import ./program { Program }
-import ./search { Lookahead }
+import ./search { Lookahead, Lookback, Placement }
 import ./stops { Breakpoint, Stops }
 import ./timeline { Budget, Replay, Timeline, is_stop, state_after, stays_open }
 import ./travel { Location }
@@ -24,6 +24,7 @@ pub type Move =
   | run(Run)
   | step_back
   | jump_to_origin(Pane)
+  | follow_back(Pane)
   | follow_forward(Pane)
   | return_from_origin
 
@@ -44,6 +45,8 @@ pub type App {
   // The move that's under way, whose method has to be called again.
   pub readonly move: Move? = none,
   replay: Replay = Replay(),
+  // What the search for a value's last or next move has done so far.
+  lookback: Lookback? = none,
   lookahead: Lookahead? = none,
   budget: Budget,
   // The furthest step that has been reached.
@@ -65,7 +68,7 @@ pub type App {
   }
   claim every method { identical(@timeline.program, old @timeline.program) }
   // Whatever else the user does after a jump, the way back is kept.
-  claim every method except [jump_to_origin, follow_forward, return_from_origin] {
+  claim every method except [jump_to_origin, follow_back, follow_forward, return_from_origin] {
     identical(@trail, old @trail)
   }
   // No move in time loses a breakpoint or a watch, or brings an old one back.
@@ -100,9 +103,9 @@ pub fn App.move_cursor(edit self, lines: Int) {
 
 pub fn App.select(edit self, pane: Pane, row: Size) {
   // A jump that's under way never goes on toward some other value.
-  claim @move is not some(:jump_to_origin(_) | :follow_forward(_))
+  claim @move is not some(:jump_to_origin(_) | :follow_back(_) | :follow_forward(_))
 
-  if @move is some(:jump_to_origin(_) | :follow_forward(_)) { @pause() }
+  if @move is some(:jump_to_origin(_) | :follow_back(_) | :follow_forward(_)) { @pause() }
   @selected[Int(pane)] = row
   @notice.clear()
 }
@@ -212,6 +215,7 @@ pub fn App.pause(edit self) {
 
   @move = none
   @replay = Replay()
+  @lookback = none
   @lookahead = none
   @notice = "Paused."
 }
@@ -370,6 +374,36 @@ pub fn App.jump_to_origin(edit self, pane: Pane) -> Bool {
   }
 
   true
+}
+
+// Goes back to just before the step that carried the selected value to where it is, and selects it
+// where that step takes it from. If no step did, it does what `jump_to_origin` does. Returns the
+// pane to focus, or none if there's nowhere to go or it needs another slice.
+pub fn App.follow_back(edit self, pane: Pane) -> Pane? {
+  row = @selected_row(pane) else return none
+  location = row.location else return if @jump_to_origin(pane) { :stack } else { none }
+  var behind = @lookback.take() else Lookback(@timeline, location)
+  if behind.location != location or behind.timeline.now.steps != @now().steps {
+    behind = Lookback(@timeline, location)
+  }
+
+  behind.advance(@budget)
+  if behind.is_over() {
+    if behind.found is some(Placement { step, source: :carried(from) }) {
+      bookmark = @bookmark(pane)
+      if @go_to(step, :follow_back(pane)) {
+        @trail.push(bookmark)
+        @notice = wording.fate(row, from, false, @program(), @now())
+        return @select_value(from)
+      }
+    } else if @jump_to_origin(pane) {
+      return :stack
+    }
+  }
+
+  @move = :follow_back(pane)
+  @lookback = behind
+  none
 }
 
 // Goes on to just before the next step that touches the selected value, and returns the pane where

@@ -172,6 +172,17 @@ pub fn Timeline.rewind(edit self, step: Size) {
   }
 }
 
+// The latest state before `step` that's at hand with no replay.
+pub fn Timeline.checkpoint_before(self, step: Size) -> Machine {
+  proved require step > 0
+
+  if @checkpoints.last_where(checkpoint => checkpoint.steps < step) is some(latest) {
+    latest.value
+  } else {
+    Machine.new(@program.value)
+  }
+}
+
 fn Timeline.replay_to(edit self, step: Size) {
   proved require 0 <= step - @now.steps <= 200_000 and state_after(@program.value, step) is not none
   claim terminates

@@ -33,6 +33,7 @@ pub fn show(edit app: App) {
       :run(_) => app.continue_run()
       :step_back => app.step_back()
       :jump_to_origin(pane) => jump_to_origin(edit app, pane)
+      :follow_back(pane) => follow_back(edit app, pane)
       :follow_forward(pane) => follow_forward(edit app, pane)
       :return_from_origin => return_from_origin(edit app)
     }
@@ -66,7 +67,7 @@ fn shortcuts(edit app: App) {
   if ui.is_pressed(:char('b')) { app.toggle_breakpoint() }
   if ui.is_pressed(:char('c')) { app.begin_condition() }
   if ui.is_pressed(:char('u')) { return_from_origin(edit app) }
-  if ui.is_pressed(:enter) or ui.is_pressed(:char('f')) {
+  if ui.is_pressed(:enter) or ui.is_pressed(:char('F')) or ui.is_pressed(:char('f')) {
     app.notice = "Select a value first: Tab moves to the next pane."
   }
 
@@ -82,6 +83,10 @@ fn shortcuts(edit app: App) {
 // The operands are on the stack, and one of them is likely to be traced next.
 fn jump_to_origin(edit app: App, pane: Pane) {
   if app.jump_to_origin(pane) { ui.focus(Pane.stack.name) }
+}
+
+fn follow_back(edit app: App, pane: Pane) {
+  if app.follow_back(pane) is some(found) { ui.focus(found.name) }
 }
 
 fn follow_forward(edit app: App, pane: Pane) {
@@ -123,6 +128,7 @@ fn value_pane(edit app: App, pane: Pane) {
       ui.with_size((columns, _) => value_list(edit app, pane, columns))
 
       if ui.is_pressed(:enter) { jump_to_origin(edit app, pane) }
+      if ui.is_pressed(:char('F')) { follow_back(edit app, pane) }
       if ui.is_pressed(:char('f')) { follow_forward(edit app, pane) }
       if pane is :memory and ui.is_pressed(:char('w')) { app.toggle_watch() }
     },
@@ -179,6 +185,7 @@ fn status_line(app: App) {
       :run(:backward) => "Running backward"
       :run(_) => "Running forward"
       :step_back | :jump_to_origin(_) => "Going back"
+      :follow_back(_) => "Following the value back"
       :follow_forward(_) => "Following the value forward"
       :return_from_origin => "Returning from the jump"
     }

@@ -312,6 +312,7 @@ test "no keys on any size of screen cause a panic" (
     "\t",
     "\r",
     "f",
+    "F",
     "u",
     "R",
     "s",
@@ -532,7 +533,7 @@ test "f has nothing to follow on a frame, a line from say or an unset local" {
 test "with the code or an empty pane selected, following does what Enter does" {
   var screen = open("func main\n push 1\nend")
   _ = screen.press("\t".repeat(each(0, 1, 3, 4)))
-  expect screen.press("\r") == screen.press("f")
+  expect screen.press("\r") == screen.press(each("f", "F"))
   expect shows(screen.press("u"), "There's no jump to return from.")
 }
 
@@ -546,6 +547,110 @@ test "a long f can be paused by any key, and then it hasn't happened" {
   _ = screen.wait()
   expect screen.press("x") == before and not screen.session.has_quit()
   expect shows(screen.press("u"), "There's no jump to return from.")
+}
+
+test "F finds the store that Enter goes past, and u retraces the way" {
+  var screen = open_lines(samples.bad_exchange, each(1, 200_000))
+  _ = screen.press("")
+  _ = screen.finish("e")
+  screen.select(:stack, 0)
+  expect shows(screen.visit("F", ["13 a[1]"]), "3 is about to be copied from a[1] to the top.")
+  expect shows(screen.visit("F", ["10 top"]), "3 is about to be moved from the top to a[1].")
+  _ = screen.visit("F", ["9 a[0]", "6 top", "5 a[1]"])
+  expect shows(screen.visit("F", ["0 "]), "Line 1 declares 3.") and screen.app.cursor == 0
+  _ = screen.visit("u", ["5 a[1]", "6 top", "9 a[0]", "10 top", "13 a[1]", "14 top"])
+  expect shows(screen.press("u"), "There's no jump to return from.")
+}
+
+test "F tells one seven from another" {
+  var screen = open_lines(samples.sevens, each(1, 200_000))
+  _ = screen.finish("e")
+  screen.select(:stack, 1)
+  _ = screen.visit("F", ["11 c", "4 top", "3 [1]", "2 top"])
+  expect shows(screen.visit("F", ["1 top"]), "4▶ push 7")
+  _ = screen.press("s" + right.repeat(6))
+  screen.select(:frames, 2)
+  expect shows(screen.visit("F", ["5 top"]), "7 is about to be moved from the top to y.")
+  expect shows(screen.visit("F", ["2 [1]", "0 "]), "3▶ push 7")
+}
+
+test "F keeps to the local of one call" {
+  var screen = open_lines(samples.prints_on_return, each(1, 200_000))
+  _ = screen.finish("e")
+  screen.select(:output, 1)
+  expect shows(screen.visit("F", ["20 top"]), "1 is about to be moved from the top to the output.")
+  _ = screen.visit("F", ["19 n"])
+  expect screen.app.selected_row(:frames)?.number == 1
+  expect shows(screen.visit("F", ["7 top", "6 top"]), "Next: work out 2 - 1.")
+  _ = screen.press("s" + right.repeat(14))
+  screen.select(:frames, 5)
+  _ = screen.visit("F", ["1 top"])
+}
+
+test "F does just what Enter does on a row that no step carried there" {
+  lines = "cell c = 1, func main, say \"hi\", call f, end, func f, local x, push 1, dup, end"
+  var screen = open_lines(lines, each(1, 200_000))
+  _ = screen.press(right.repeat(4))
+  rows: List<(Pane, Size)> = [
+    (:stack, 1),
+    (:frames, 0),
+    (:frames, 1),
+    (:frames, 2),
+    (:memory, 0),
+    (:output, 0),
+  ]
+  (pane, row) = each(rows)
+  screen.select(pane, row)
+  var twin = open_lines(lines)
+  _ = twin.press(right.repeat(4))
+  twin.select(pane, row)
+  expect screen.finish("F") == twin.finish("\r") and screen.selection() == twin.selection()
+  expect screen.finish("u") == twin.finish("u") and screen.selection() == twin.selection()
+}
+
+test "F passes every stop, and u undoes jumps of all three kinds, latest first" {
+  var screen = open_lines(samples.bad_exchange)
+  _ = screen.press(down.repeat(8) + "bww" + right.repeat(11))
+  screen.select(:frames, 2)
+  _ = screen.visit("F", ["2 top"])
+  _ = screen.visit("f", ["4 j"])
+  _ = screen.visit("\r", ["1 top"])
+  _ = screen.visit("u", ["4 j", "2 top", "11 j"])
+  expect shows(screen.press("R"), "Watch:") and shows(screen.press("R"), "Breakpoint.")
+}
+
+test "a value that's followed is scrolled into view" {
+  var screen =
+    open_lines("array a[200], func main, push 150, push 7, store a[], push 150, load a[], end")
+  _ = screen.press(each("e\tF", right.repeat(2) + "\tf"))
+  expect screen.position() == "4 a[150]" and shows(screen.press(""), "│a[150] 7")
+}
+
+test "a long F can be paused as it searches or as it goes back, and then it hasn't happened" {
+  count = "push 0, count: push 1, add, dup, push 50, lt, jnz count"
+  var screen = open_lines(
+    "cell c, func main, {count}, {each("store c", "pop")}, {count.replace("count", "more")}, end",
+    100,
+  )
+  _ = screen.finish("e")
+  screen.select(:memory, 0)
+  before = screen.press("x")
+  expect shows(screen.press("F"), "Following the value back. Any key pauses.")
+  for _ in 0..each(0, 5) { expect shows(screen.wait(), "step 603 of") }
+  expect shows(screen.press(each(" ", "F", "q", "\x03")), "Paused.")
+  _ = screen.wait()
+  expect screen.press("x") == before and not screen.session.has_quit()
+  expect shows(screen.press("u"), "There's no jump to return from.")
+}
+
+test "F searches the latest steps first, so it's quick to find a recent move" {
+  var screen = open_lines("cell c = 7, func main, again: load c, store c, jump again, end")
+  _ = screen.press("r")
+  for _ in 0..4 { _ = screen.wait() }
+  _ = screen.press(" ")
+  screen.select(:memory, 0)
+  _ = screen.press("F")
+  expect screen.app.move is none and screen.position() == "999997 top"
 }
 
 type Action =
