@@ -143,7 +143,12 @@ fn value_list(edit app: App, pane: Pane, columns: Size) {
     value_row(pane, app.row(pane, index), is_watched, columns - 1)  // A scroll bar may take one.
   })
 
-  if selected != app.selected[Int(pane)] { app.select(pane, selected) }
+  // Giving this pane the focus selects another value too, even if its row stays the same.
+  is_chosen_instead = count > 0
+    and ui.has_focus(pane.name)
+    and app.move is some(:follow_back(from) | :follow_forward(from))
+    and from != pane
+  if selected != app.selected[Int(pane)] or is_chosen_instead { app.select(pane, selected) }
 }
 
 // A row that's wider than `room` wraps, with its number below its label.

@@ -653,6 +653,34 @@ test "F searches the latest steps first, so it's quick to find a recent move" {
   expect screen.app.move is none and screen.position() == "999997 top"
 }
 
+// Either key takes several slices to follow the 7 in `c`, which has the focus.
+fn far_from_both_moves() -> Screen {
+  count = "push 0, count: push 1, add, dup, push 99, lt, jnz count"
+  var screen = open_lines("cell c, cell d, func main, push 7, store c, {count}, load c, end", 100)
+  _ = screen.press(right.repeat(300))
+  screen.select(:memory, 0)
+  screen
+}
+
+test "a long F or f is given up if the mouse selects another value, in any pane" {
+  var screen = far_from_both_moves()
+  expect shows(screen.press(each("F", "f")), "Any key pauses.")
+
+  // The top of the stack is already that pane's selected row, so only the focus moves.
+  (row, position) = each((14, "300 d"), (3, "300 top"), (4, "300 [1]"))
+  expect shows(screen.finish(click(45, row)), "Enter goes there.")
+  expect screen.position() == position
+  expect shows(screen.press("u"), "There's no jump to return from.")
+}
+
+test "a long F or f goes on after a click that selects no other value" {
+  var screen = far_from_both_moves()
+  (key, position) = each(("F", "1 top"), ("f", "597 c"))
+  expect shows(screen.press(key), "Any key pauses.")
+  _ = screen.visit(each(click(45, 13), click(10, 4), click(65, 13)), [position])
+  _ = screen.visit("u", ["300 c"])
+}
+
 type Action =
   | step_on(samples.Small)
   | step_back
