@@ -1,4 +1,6 @@
 import ./assembler { assemble }
+import ./samples { Piece }
+import ./tagged { Spot, Tagged }
 
 // Sets a breakpoint on the line that the cursor is on, as `c` does.
 fn App.break_if(edit self, text: Str) {
@@ -71,4 +73,63 @@ test "no breakpoint is set below the last instruction" {
   if each(true, false) { app.toggle_breakpoint() } else { app.begin_condition() }
   expect app.notice == "There's no instruction on this line or below it."
   expect app.stops.breakpoints.is_empty() and app.draft is none
+}
+
+// Follows the value at `spot` one way, and returns where that ends. It's none if the move stays, or
+// is still under way after enough slices for `steps` steps.
+fn App.follow_from(edit self, spot: Spot, is_back: Bool, steps: Int) -> Spot? {
+  @pause()
+  @go_to_start()
+  for _ in 0..spot.step { @step_forward() }
+  @select(spot.pane, spot.row)
+  for _ in 0..=2 * steps / @budget {
+    found = if is_back { @follow_back(spot.pane) } else { @follow_forward(spot.pane) }
+    if found is some(pane) {
+      return Spot { step: @now().steps, pane, row: @selected[Int(pane)] }
+    }
+
+    if @move is none { break }
+  }
+
+  expect @now().steps == spot.step
+  none
+}
+
+test "F and f go where a tag on the value leads, from every row" (
+  pieces: List<Piece>,
+  moment: u8,
+  spacing: samples.Small,
+  budget: u8,
+) {
+  set_time_limit(120s)
+  built = samples.generated(pieces)
+  states = samples.film(built, 120)
+  tagged = Tagged(built, states)
+  step = min(Int(moment) % 100, states.size - 1)
+  var app = App {
+    title: "any",
+    timeline: Timeline.new(built, 5 * spacing + 1),
+    budget: Int(budget) % 20 + 1,
+  }
+
+  for pane in Pane.all {
+    for row in 0..panes.row_count(pane, states[step]) {
+      spot = Spot { step, pane, row }
+      back = app.follow_from(spot, true, 120)
+      if tagged.last_carry(spot) is some(carry) {
+        expect back == carry
+      } else {
+        origin = panes.row(pane, row, built, states[step]).origin
+        expect back?.step == origin.map(it => if it is :made(by) { Int(by.step) } else { 0 })
+      }
+
+      // Beyond the recording, the model only knows that nothing earlier touches the value.
+      (forward, touch) = (app.follow_from(spot, false, 120), tagged.next_touch(spot))
+      if touch?.step == 120 {
+        expect app.move is not none or (forward?.step else 0) >= 120
+      } else {
+        expect forward == touch and app.move is none
+      }
+    }
+  }
 }

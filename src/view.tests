@@ -2,6 +2,7 @@
 import ./assembler { assemble }
 import ./machine { Machine, Value }
 import ./samples { average, factorial }
+import ./tagged { Spot, Tagged }
 import ./timeline { Budget }
 
 const up = "\x1b[A"
@@ -691,6 +692,8 @@ type Action =
   | toggle_breakpoint(lines_down: u8)
   | toggle_watch(rows_down: samples.Small)
   | enter(Pane, rows_down: samples.Small)
+  | follow_back(Pane, rows_down: samples.Small)
+  | follow_forward(Pane, rows_down: samples.Small)
   | come_back
 
 type Actions = List<Action> where it.size <= 12
@@ -749,6 +752,7 @@ fn Screen.focus(edit self, pane: Pane?) {
 fn act(edit screen: Screen, edit model: Model, action: Action) {
   last = model.states.size - 1
   stops = List.filled_by(last + 1, step => Int(step)).filter(step => model.is_stop(step))
+  var arrival: Spot? = none
   (keys, step) = match action {
     :step_on(tens) => (right.repeat(10 * tens + 1), min(model.step + 10 * tens + 1, last))
     :step_back => ("{left}", max(model.step - 1, 0))
@@ -777,11 +781,27 @@ fn act(edit screen: Screen, edit model: Model, action: Action) {
       if origin is not none { model.trail.push(model.step) }
       ("\r", origin else model.step)
     }
+    :follow_back(pane, rows_down) | :follow_forward(pane, rows_down) => {
+      screen.select(pane, rows_down)
+      origins = model.origins(pane).first_items(rows_down + 1)
+      spot = Spot { step: model.step, pane, row: max(origins.size - 1, 0) }
+      tagged = Tagged(screen.app.program(), model.states)
+      is_back = action is :follow_back(_, _)
+      arrival = if is_back { tagged.last_carry(spot) } else { tagged.next_touch(spot) }
+      goal = arrival?.step else if is_back { origins.last() else none } else { none }
+      if goal is not none { model.trail.push(model.step) }
+      (if is_back { "F" } else { "f" }, goal else model.step)
+    }
   }
 
   model.step = step
   expect shows(screen.finish(keys), "step {step} of")
   expect screen.app.now() == model.states[step]
+  if arrival is some(spot) {
+    expect screen.session.focused_name() == spot.pane.name
+    expect screen.app.selected[Int(spot.pane)] == spot.row
+  }
+
   expect Set.of(screen.app.stops.breakpoints.keys()) == model.breakpoints
   expect screen.app.stops.watched_cells == model.watched
 }
@@ -811,6 +831,8 @@ test "every two moves go where they should, with a breakpoint, a watch and a jum
     :go_to_start,
     :go_to_end,
     :enter(:frames, 0),
+    :follow_back(:memory, 1),
+    :follow_forward(:memory, 0),
     :come_back,
   ]
   before: List<Action> = [:toggle_breakpoint(17), :toggle_watch(0), :go_to_end, :enter(:output, 2)]
