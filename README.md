@@ -3,7 +3,7 @@
 A full-screen debugger for a small stack machine, which runs backward as easily as forward. It shows
 the code, stack, call frames, memory and output together. It runs either way to a conditional
 breakpoint or a change in a watched cell, and takes you from any value to the instruction that made
-it.
+it. It also follows a value from move to move, both ways.
 
     stet build
     tmp/main examples/average.stack
@@ -28,7 +28,8 @@ machine just before that instruction acts.
 | `s` `e` | Go to the start, or to the end, passing every stop |
 | `Tab` `↑` `↓` | Select a pane and a row. The mouse works too |
 | `Enter` | Go to the instruction that made the selected value, frame or line of output |
-| `u` | Return from there, passing every stop |
+| `F` `f` | Follow the selected value back to the step that carried it here, or on to the next that touches it |
+| `u` | Return from the latest `Enter`, `F` or `f`. All four pass every stop |
 | `b` `c` | Set or clear a breakpoint on the selected line of code, or give it a condition |
 | `w` | Watch the selected cell of memory, or stop watching it |
 | `?` `q` | Help, quit |
@@ -37,8 +38,28 @@ A condition looks like `i == 3 and scores[i] > top`. It can use numbers, the fun
 cells, `top`, `stack[1]` (the value below the top), `height` (of the stack), `depth` (the number of
 frames) and `step`, with `+ - * / %`, `== != < <= > >=`, `and`, `or`, `not` and parentheses.
 
+## Following a value
+A value is at a position on the stack, in a local of one call, in a cell or on a line of output.
+
+- `load`, `dup` and `over` **copy** it, and the original stays where it is.
+- `store`, `print`, `call` and `swap` **move** the values that they take.
+- Arithmetic, comparisons, `pop`, `jz` and `jnz` **end** the values that they take. An index ends
+  when it's used, a value ends when `store` overwrites it, and a call's locals end when it returns.
+
+`F` goes to just before the step that copied or moved the selected value to where it is, and selects
+it where that step takes it from. So pressing it again and again finds the `store` that put a right
+number in the wrong place. On a value that was made or declared where it is, or on a row with no
+value, it does what `Enter` does.
+
+`f` goes to just before the next step that copies, moves or ends the value, or else to the program's
+last moment. If the instruction at the arrow moves the value, `f` follows it on. If that copies it,
+`f` keeps to the original, and if that ends it, `f` stays.
+
+Any key pauses a long `F` or `f`, and then it hasn't happened. Selecting another value by mouse
+gives it up.
+
 ## Time and memory
-Every jump with Enter is remembered until `u` undoes it, and costs a few dozen bytes, however long
+Every jump with Enter, `F` or `f` is remembered until `u` undoes it, and costs a few dozen bytes, however long
 the run and however full the machine. `u` runs the program to that moment again, so it can take as
 long as running there from the start with no stops. If you pause it, it hasn't happened.
 

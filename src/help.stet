@@ -2,8 +2,18 @@
 import extra/term_ui as ui
 import extra/tui { Style }
 
-pub const key_line =
-  "←→ step  r/R run  b break  c if  w watch  Tab pane  Enter origin  ? help  q quit"
+// With single spaces, these just fill 80 columns.
+const main_keys = [
+  ("←→", "step"),
+  ("r/R", "run"),
+  ("b/c", "break"),
+  ("w", "watch"),
+  ("Tab", "pane"),
+  ("Enter", "origin"),
+  ("f/F", "follow"),
+  ("?", "help"),
+  ("q", "quit"),
+]
 
 const keys = [
   ("→  ←", "step forward, back"),
@@ -11,7 +21,9 @@ const keys = [
   ("s  e", "go to the start, the end"),
   ("Tab ↑↓", "select a pane, a row"),
   ("Enter", "go to what made the value"),
-  ("u", "return from there"),
+  ("F", "follow the value back"),
+  ("f", "follow the value forward"),
+  ("u", "return from the last jump"),
   ("b", "set or clear a breakpoint"),
   ("c", "give it a condition"),
   ("w", "watch the cell, or stop"),
@@ -28,6 +40,20 @@ const instructions = [
   ("Calls", "call F  ret  end  halt"),
   ("Output", "print  say \"text\""),
 ]
+
+pub fn key_line() {
+  var runs = List<tui.Run>()
+  for (name, meaning) in main_keys {
+    runs.push(tui.Run {
+      text: if runs.is_empty() { "{name}" } else { " {name}" },
+      style: Style { bold: true },
+    })
+
+    runs.push(tui.Run { text: " {meaning}", style: Style { dim: true } })
+  }
+
+  ui.styled_text(runs, wraps: false)
+}
 
 // Returns true when it's dismissed.
 pub fn show() -> Bool {

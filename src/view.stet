@@ -51,7 +51,7 @@ pub fn show(edit app: App) {
 
   status_line(app)
   detail_line(app)
-  ui.label(help.key_line, style: muted)
+  help.key_line()
   shortcuts(edit app)
   condition_dialog(edit app)
   if app.shows_help and help.show() { app.shows_help = false }
