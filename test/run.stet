@@ -59,6 +59,8 @@ fn main() {
       ("r", "the stack is full"),
       ("\t\t\t\t\r", "step 99,990 of"),
       ("u", "the stack is full"),
+      ("F", "7 is about to be moved from the top to the output."),
+      ("f", "Nothing more touches 7 before the program faults."),
       ("R", "This is the start"),
     ])
   }

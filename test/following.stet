@@ -1,0 +1,35 @@
+// Follows a value across 30,000,000 steps in the built program, and pauses an `f` that never ends.
+import ./driver { Debugger }
+
+const counts_and_spins = """
+  cell c
+  func main, push 7, store c, push 0
+  count: push 1, add, dup, push 5000000, lt, jnz count
+    load c
+  spin: jump spin, end
+  """
+
+fn main() {
+  var debugger = Debugger.open(counts_and_spins.replace(",", "\n"))
+  debugger.press("\x1b[C\x1b[Cw", "step 2 of")
+  debugger.press("f", "7 is about to be copied from c to the top.")
+  debugger.wait_for("step 30,000,003 of")
+  debugger.press("F", "7 is about to be moved from the top to c.")
+  debugger.wait_for("step 1 of")
+  debugger.press("u", "step 30,000,003 of")
+
+  debugger.press("f", "Following the value forward. Any key pauses.")
+  debugger.watch_for(2s)
+  pressed = Clock.monotonic()
+  debugger.press(" ", "Paused.")
+  delay = Clock.monotonic() - pressed
+  if delay > 250ms { panic("f took {delay} to pause") }
+  debugger.wait_for("step 30,000,003 of 30,000,003 seen")
+
+  // Only in the memory pane does `w` watch a cell at once.
+  debugger.press("w", "Watching c.")
+  debugger.press("u", "step 2 of")
+
+  // Even one byte for each step that was searched would be more than this.
+  if debugger.quit() is some(peak) and peak > 28 << 20 { panic("it took {peak >> 20} MB") }
+}
