@@ -4,6 +4,7 @@
 import ./arithmetic { exact }
 import ./machine { Execution, Frame, Halt, Line, Machine, Value }
 import ./program { Op, Place, Program }
+import ./travel { Location }
 
 // How many values an instruction takes from the stack. `dup` and `over` put theirs back.
 spec fn operand_count(program: Program, op: Op) -> Size {
@@ -140,5 +141,80 @@ pub spec fn next_address(program: Program, before: Machine) -> Int {
     :call(function) => program.functions[function].entry
     :ret if frame.call is some(call) => call.address + 1
     else => before.address + 1
+  }
+}
+
+// The rest is how values travel, from "Following a value" in README.md, for the claims in
+// travel.stet. This is the position of the first operand, which is also where a result goes.
+spec fn first_operand(program: Program, machine: Machine) -> Int {
+  require can_step(program, machine)
+
+  machine.stack.size - turn(program, machine).operands.size
+}
+
+spec fn is_on_stack(location: Location, position: Int) -> Bool {
+  location is :stack(actual) and actual == position
+}
+
+// The next instruction is a `load` or a `store` of this location.
+spec fn names(program: Program, machine: Machine, location: Location) -> Bool {
+  require can_step(program, machine)
+
+  Turn { op, operands, .. } = turn(program, machine)
+  (:load(place) | :store(place)) = op else return false
+  match (place, location) {
+    (:local(named), :local(depth, slot)) => depth == machine.frames.size - 1 and slot == named
+    (:cell(named), :cell(cell)) => cell == named
+    (:element(array), :cell(cell)) => cell == array.first_cell + operands[0].number
+    else => false
+  }
+}
+
+pub spec fn makes(program: Program, machine: Machine, location: Location) -> Bool {
+  require can_step(program, machine)
+
+  turn(program, machine).op is :push(_) | :compute(_)
+    and is_on_stack(location, first_operand(program, machine))
+}
+
+pub spec fn copies(program: Program, machine: Machine, from: Location, to: Location) -> Bool {
+  require can_step(program, machine)
+
+  first = first_operand(program, machine)
+  match turn(program, machine).op {
+    :load(_) => names(program, machine, from) and is_on_stack(to, first)
+    :dup | :over => is_on_stack(from, first) and is_on_stack(to, machine.stack.size)
+    else => false
+  }
+}
+
+pub spec fn moves(program: Program, machine: Machine, from: Location, to: Location) -> Bool {
+  require can_step(program, machine)
+
+  :stack(position) = from else return false
+  Turn { op, operands, .. } = turn(program, machine)
+  first = first_operand(program, machine)
+  operand = position - first
+  0 <= operand < operands.size and match op {
+    :store(_) => operand == operands.size - 1 and names(program, machine, to)
+    :print(_) => to is :line(index) and index == machine.output.size
+    :call(_) => to is :local(depth, slot) and depth == machine.frames.size and slot == operand
+    :swap => is_on_stack(to, first + 1 - operand)
+    else => false
+  }
+}
+
+pub spec fn ends(program: Program, machine: Machine, location: Location) -> Bool {
+  require can_step(program, machine)
+
+  first = first_operand(program, machine)
+  match turn(program, machine).op {
+    :compute(_) | :pop | :jump_if_zero(_) | :jump_unless_zero(_) =>
+      location is :stack(position) and first <= position < machine.stack.size
+    :load(:element(_)) => is_on_stack(location, first)
+    :store(:element(_)) => is_on_stack(location, first) or names(program, machine, location)
+    :store(_) => names(program, machine, location)
+    :ret => location is :local(depth, _) and depth == machine.frames.size - 1
+    else => false
   }
 }

@@ -1,7 +1,11 @@
 // Where values are, and how one step takes them from place to place. A value is known by its
 // location, since its number and even its origin are shared with its copies.
 import ./machine { Machine, Value }
+import ./meaning { can_step, copies, ends, makes, moves }
 import ./program { Place, Program }
+import ./timeline { next_state }
+
+part proofs/travel
 
 // Positions and depths count from the bottom, so they stay the same as the stack and frames grow.
 pub type Location = stack(position: Int) | local(depth: Int, slot: Int) | cell(Int) | line(Int)
@@ -25,6 +29,13 @@ pub fn value_at(machine: Machine, location: Location) -> Value? {
 // means nothing if that step can't be taken.
 pub fn fate(program: Program, machine: Machine, location: Location) -> Fate? {
   proved require machine.fits(program)
+  claim never panics
+  claim if can_step(program, machine) {
+    (result is some(:ended)) == ends(program, machine, location) and every to: Location {
+      (result == :copied(to)) == copies(program, machine, location, to)
+        and (result == :moved(to)) == moves(program, machine, location, to)
+    }
+  }
 
   top = machine.stack.size - 1
   (is_top, is_second) = (location == :stack(top), location == :stack(top - 1))
@@ -60,6 +71,13 @@ pub fn fate(program: Program, machine: Machine, location: Location) -> Fate? {
 // answer means nothing if that step can't be taken.
 pub fn source(program: Program, machine: Machine, location: Location) -> Source? {
   proved require machine.fits(program)
+  claim never panics
+  claim if can_step(program, machine) {
+    (result is some(:made)) == makes(program, machine, location) and every from: Location {
+      (result == :carried(from))
+        == (copies(program, machine, from, location) or moves(program, machine, from, location))
+    }
+  }
 
   top = machine.stack.size - 1
   match program.code[machine.address].op {
