@@ -5,7 +5,7 @@ import ./machine { Machine, is_made_between, out_of_time }
 import ./meaning { can_step }
 import ./panes { Pane, Row, Subject }
 import ./program { Program }
-import ./search { Lookahead, Lookback, Placement }
+import ./search { Lookahead, Lookback, Placement, fate_at, last_placement, reaches }
 import ./stops { Breakpoint, Stops }
 import ./timeline { Budget, Replay, Timeline, is_stop, state_after, stays_open }
 import ./travel { Location }
@@ -63,14 +63,20 @@ pub type App {
   trail: Trail<Bookmark> = [],
 }
   claim @stops.fits(@timeline.program.value) and @replay.is_of(@timeline.program)
+  claim @lookback is not some(behind) or identical(behind.timeline.program, @timeline.program)
+  claim @lookahead is not some(ahead) or identical(ahead.timeline.program, @timeline.program)
   claim every bookmark in @trail {
     state_after(@timeline.program.value, bookmark.step) is not none
   }
   claim every method { identical(@timeline.program, old @timeline.program) }
   // Whatever else the user does after a jump, the way back is kept.
-  claim every method except [jump_to_origin, follow_back, follow_forward, return_from_origin] {
-    identical(@trail, old @trail)
-  }
+  claim every method except [
+    jump_to_origin,
+    follow_back,
+    jump_to_carry,
+    follow_forward,
+    return_from_origin,
+  ] { identical(@trail, old @trail) }
   // No move in time loses a breakpoint or a watch, or brings an old one back.
   claim every method except [toggle_breakpoint, toggle_watch, accept_condition] {
     identical(@stops, old @stops)
@@ -128,12 +134,17 @@ pub fn App.step_back(edit self) {
   _ = @go_to(max(@now().steps - 1, 0), :step_back)
 }
 
+// The machine and the selection are as they were.
+pub spec fn App.has_stayed(self, before: App) -> Bool {
+  identical(@timeline, before.timeline)
+    and @selected == before.selected
+    and @cursor == before.cursor
+}
+
 // The move is still under way. Nothing has changed but its replay, which has got nearer to `step`.
 pub spec fn App.is_nearer(self, before: App, move: Move, step: Int) -> Bool {
   @move == move
-    and identical(@timeline, before.timeline)
-    and @selected == before.selected
-    and @cursor == before.cursor
+    and @has_stayed(before)
     and 0 < @replay.steps_to(step) < before.replay.steps_to(step)
 }
 
@@ -292,7 +303,7 @@ pub spec fn App.selected_subject(self, pane: Pane) -> Subject {
 // Or the subject was declared, and this is the start, with its declaration selected.
 pub spec fn App.is_at_origin(self, subject: Subject, later: Machine) -> Bool {
   (program, now) = (@timeline.program.value, @timeline.now)
-  if subject is :value(value) and value.origin is :declared(index) {
+  if subject is :value(value, _) and value.origin is :declared(index) {
     return now.steps == 0
       and program.cells.get(index) is some(cell)
       and cell.initial == value.number
@@ -301,7 +312,7 @@ pub spec fn App.is_at_origin(self, subject: Subject, later: Machine) -> Bool {
 
   next = program.code[now.address]
   now.steps < later.steps and @cursor == next.line and match subject {
-    :value(value) => state_after(program, now.steps + 1) is some(after)
+    :value(value, _) => state_after(program, now.steps + 1) is some(after)
       and is_made_between(program, now, after, value)
     :frame(depth) => next.op is :call(_)
       and now.frames.size == depth
@@ -323,7 +334,7 @@ pub spec fn App.has_marked(self, before: App, pane: Pane) -> Bool {
 // The step that a jump is headed for.
 pub spec fn origin_step(subject: Subject, machine: Machine) -> Int {
   match subject {
-    :value(value) => if value.origin is :made(execution) { execution.step } else { 0 }
+    :value(value, _) => if value.origin is :made(execution) { execution.step } else { 0 }
     :frame(depth) => machine.frames.get(depth)?.call?.step else 0
     :said(line) => machine.output.get(line)?.printed.step else 0
     :nothing => 0
@@ -348,7 +359,7 @@ pub fn App.jump_to_origin(edit self, pane: Pane) -> Bool {
   spec (code, now) = (@timeline.program.value, @timeline.now)
   proof {
     match subject {
-      :value(value) => timeline.origin_is_true(code, now.steps, now, value)
+      :value(value, _) => timeline.origin_is_true(code, now.steps, now, value)
       :frame(depth) => timeline.call_is_true(code, now.steps, now, depth)
       :said(line) => timeline.line_is_true(code, now.steps, now, line)
       :nothing => {}
@@ -376,26 +387,74 @@ pub fn App.jump_to_origin(edit self, pane: Pane) -> Bool {
   true
 }
 
+// The next step carries the value that `before` had selected in `pane` to where it was then, and is
+// the last to put anything there. That value is now selected in `found`. Or no step carried it
+// there, and this is its origin.
+pub spec fn App.has_followed_back(self, before: App, pane: Pane, found: Pane) -> Bool {
+  (subject, later) = (before.selected_subject(pane), before.timeline.now)
+  if subject is :value(value, location)
+      and last_placement(@timeline.program.value, location, later.steps) is some(placement)
+      and placement.source is :carried(from) {
+    @timeline.now.steps == placement.step and @selected_subject(found) == :value(value, from)
+  } else {
+    @is_at_origin(subject, later) and found == :stack
+  }
+}
+
+// Following this pane's selection back has at most this many steps left to search and to replay.
+pub spec fn App.steps_to_follow_back(self, pane: Pane) -> Int {
+  claim result >= 0
+
+  (subject, now) = (@selected_subject(pane), @timeline.now)
+  :value(_, location) = subject else return @replay.steps_to(origin_step(subject, now))
+  goal = last_placement(@timeline.program.value, location, now.steps)?.step else 0
+  @replay.steps_to(goal)
+    + if @lookback is some(behind) and behind.began_at(location, now.steps) {
+      behind.steps_left()
+    } else {
+      now.steps + 1
+    }
+}
+
 // Goes back to just before the step that carried the selected value to where it is, and selects it
 // where that step takes it from. If no step did, it does what `jump_to_origin` does. Returns the
 // pane to focus, or none if there's nowhere to go or it needs another slice.
 pub fn App.follow_back(edit self, pane: Pane) -> Pane? {
-  row = @selected_row(pane) else return none
-  location = row.location else return if @jump_to_origin(pane) { :stack } else { none }
-  var behind = @lookback.take() else Lookback(@timeline, location)
-  if behind.location != location or behind.timeline.now.steps != @now().steps {
-    behind = Lookback(@timeline, location)
+  spec subject = (old self).selected_subject(pane)
+  claim never panics except [out_of_time]
+  claim if result is some(found) {
+    @move is none and @has_followed_back(old self, pane, found) and @has_marked(old self, pane)
+  } else {
+    @has_stayed(old self) and identical(@trail, old @trail)
   }
 
+  claim if subject is :nothing {
+    result is none and @move == old @move
+  } else if result is none {
+    @move == :follow_back(pane)
+      and @steps_to_follow_back(pane) < (old self).steps_to_follow_back(pane)
+  }
+
+  row = @selected_row(pane) else return none
+  location = row.location else {
+    if @jump_to_origin(pane) { return :stack }
+    if row.origin is not none { @move = :follow_back(pane) }
+    return none
+  }
+
+  spec (code, now) = (@timeline.program.value, @timeline.now)
+  proof {
+    if subject is :value(value, _) {
+      search.placement_is_true(code, now.steps, now, location, value)
+    }
+  }
+
+  var behind = @lookback.take() else Lookback(@timeline, location)
+  if not behind.began_at(location, @now().steps) { behind = Lookback(@timeline, location) }
   behind.advance(@budget)
   if behind.is_over() {
     if behind.found is some(Placement { step, source: :carried(from) }) {
-      bookmark = @bookmark(pane)
-      if @go_to(step, :follow_back(pane)) {
-        @trail.push(bookmark)
-        @notice = wording.fate(row, from, false, @program(), @now())
-        return @select_value(from)
-      }
+      if @jump_to_carry(pane, row, step, from) is some(found) { return found }
     } else if @jump_to_origin(pane) {
       return :stack
     }
@@ -406,9 +465,78 @@ pub fn App.follow_back(edit self, pane: Pane) -> Pane? {
   none
 }
 
+// Goes back to `step`, which carries the row's value away from `from`, and selects it there.
+// Returns its pane, or none if that needs another slice.
+fn App.jump_to_carry(edit self, pane: Pane, row: Row, step: Size, from: Location) -> Pane? {
+  proved require step <= @now().steps and fate_at(@timeline.program.value, step, from) is not none
+  proved require state_after(@timeline.program.value, step) is some(state)
+    and travel.value_at(state, from) is not none
+  claim never panics except [out_of_time]
+  claim Machine.step.calls.size <= @budget + 1
+  claim if result is some(found) {
+    @move is none
+      and @timeline.now.steps == step
+      and @has_marked(old self, pane)
+      and @selected_subject(found) is :value(_, location)
+      and location == from
+  } else {
+    @is_nearer(old self, :follow_back(pane), step) and identical(@trail, old @trail)
+  }
+
+  bookmark = @bookmark(pane)
+  if not @go_to(step, :follow_back(pane)) { return none }
+  @trail.push(bookmark)
+  @notice = wording.fate(row, from, false, @program(), @now())
+  @select_value(from)
+}
+
+// The value at `start` is about to end, or the machine has halted.
+pub spec fn App.is_last_moment(self, start: Location) -> Bool {
+  not can_step(@timeline.program.value, @timeline.now)
+    or fate_at(@timeline.program.value, @timeline.now.steps, start) is some(:ended)
+}
+
+// The value that `before` had selected in `pane` is now selected in `found`. The next step is the
+// first since then to touch it, or there's no next step.
+pub spec fn App.has_followed_forward(self, before: App, pane: Pane, found: Pane) -> Bool {
+  (program, now) = (@timeline.program.value, @timeline.now)
+  before.selected_subject(pane) is :value(value, start)
+    and @selected_subject(found) is :value(same, location)
+    and same == value
+    and reaches(program, start, before.timeline.now.steps, location, now.steps)
+    and (fate_at(program, now.steps, location) is not none or not can_step(program, now))
+}
+
+// Following the value at `start` forward has got as far as this step.
+pub spec fn App.step_reached(self, start: Location) -> Int {
+  if @lookahead is some(ahead) and ahead.began_at(start, @timeline.now.steps) {
+    ahead.timeline.now.steps
+  } else {
+    @timeline.now.steps
+  }
+}
+
 // Goes on to just before the next step that touches the selected value, and returns the pane where
 // that's now selected. Returns none if it stays, or needs another slice.
 pub fn App.follow_forward(edit self, pane: Pane) -> Pane? {
+  claim never panics except [out_of_time]
+  claim if result is some(found) {
+    @move is none and @has_followed_forward(old self, pane, found) and @has_marked(old self, pane)
+  } else {
+    @has_stayed(old self) and identical(@trail, old @trail)
+  }
+
+  // It stays only if it has to, and otherwise each slice gets further.
+  claim if (old self).selected_subject(pane) is :value(_, start) {
+    if (old self).is_last_moment(start) {
+      result is none and @move is none
+    } else if result is none {
+      @move == :follow_forward(pane) and @step_reached(start) > (old self).step_reached(start)
+    }
+  } else {
+    result is none and @move == old @move
+  }
+
   row = @selected_row(pane) else return none
   start = row.location else {
     @notice = "There's no value to follow."
@@ -416,7 +544,7 @@ pub fn App.follow_forward(edit self, pane: Pane) -> Pane? {
   }
 
   var ahead = @lookahead.take() else Lookahead(@timeline, start)
-  if ahead.start != start or ahead.from != @now().steps { ahead = Lookahead(@timeline, start) }
+  if not ahead.began_at(start, @now().steps) { ahead = Lookahead(@timeline, start) }
   if not ahead.advance(@budget) {
     @move = :follow_forward(pane)
     @lookahead = ahead

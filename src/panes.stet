@@ -1,7 +1,7 @@
 // The rows that show a machine's state. They're made one at a time, since few are on the screen.
 import ./machine { Frame, Machine, Origin, Value }
 import ./program { Program }
-import ./travel { Location }
+import ./travel { Location, value_at }
 
 pub table Pane | title: Str | when_empty: Str {
   stack        | "Stack"    | "empty"
@@ -22,23 +22,30 @@ pub data Row {
 }
 
 // What a row stands for. The first frame's heading and an unset local stand for nothing.
-pub spec type Subject = value(Value) | frame(depth: Int) | said(line: Int) | nothing
+pub spec type Subject = value(Value, Location) | frame(depth: Int) | said(line: Int) | nothing
 
 pub spec fn subject(pane: Pane, index: Int, machine: Machine) -> Subject {
   claim match result {
-    :value(value) => machine.holds(value)
+    :value(value, location) => machine.holds(value) and value_at(machine, location) == value
     :frame(depth) => 0 < depth < machine.frames.size
     :said(line) => 0 <= line < machine.output.size and machine.output[line].value is none
     :nothing => true
   }
 
   match pane {
-    :stack => value_subject(machine.stack.reversed().get(index))
+    :stack => {
+      value = machine.stack.reversed().get(index) else return :nothing
+      :value(value, :stack(machine.stack.size - 1 - index))
+    }
     :frames => subject_in_frames(machine.frames, machine.frames.size, index)
-    :memory => value_subject(machine.cells.get(index))
+    :memory => if machine.cells.get(index) is some(value) {
+      :value(value, :cell(index))
+    } else {
+      :nothing
+    }
     :output => {
       line = machine.output.get(index) else return :nothing
-      if line.value is some(value) { :value(value) } else { :said(index) }
+      if line.value is some(value) { :value(value, :line(index)) } else { :said(index) }
     }
   }
 }
@@ -47,9 +54,10 @@ pub spec fn subject(pane: Pane, index: Int, machine: Machine) -> Subject {
 spec fn subject_in_frames(frames: [Frame], count: Int, index: Int) -> Subject {
   decreases count
   claim match result {
-    :value(value) => any frame in frames {
-      any local in frame.locals { local == value }
-    }
+    :value(value, location) => location is :local(depth, slot)
+      and 0 <= depth < frames.size
+      and 0 <= slot < frames[depth].locals.size
+      and frames[depth].locals[slot] == value
     :frame(depth) => 0 < depth < frames.size
     :said(_) => false
     :nothing => true
@@ -66,19 +74,22 @@ spec fn subject_in_frames(frames: [Frame], count: Int, index: Int) -> Subject {
     return if count == 1 { :nothing } else { :frame(count - 1) }
   }
 
-  local = frame.locals.get(index - 1)
-    else return subject_in_frames(frames, count - 1, index - 1 - frame.locals.size)
-  value_subject(local)
+  if index > frame.locals.size {
+    return subject_in_frames(frames, count - 1, index - 1 - frame.locals.size)
+  }
+
+  if frame.locals.get(index - 1) is some(some(value)) {
+    :value(value, :local(count - 1, index - 1))
+  } else {
+    :nothing
+  }
 }
 
-spec fn value_subject(slot: Value?) -> Subject {
-  if slot is some(value) { :value(value) } else { :nothing }
-}
-
-// The row has its subject's own number and origin.
+// The row has its subject's own number, location and origin.
 pub spec fn Row.stands_for(self, shown: Subject, machine: Machine) -> Bool {
-  match shown {
-    :value(value) => @number == value.number and @origin == value.origin
+  (@location is none) == (@number is none) and match shown {
+    :value(value, location) =>
+      @number == value.number and @location == location and @origin == value.origin
     :frame(depth) =>
       @number is none and machine.frames.get(depth)?.call is some(call) and @origin == :made(call)
     :said(index) =>
@@ -134,14 +145,33 @@ pub fn row(pane: Pane, index: Size, program: Program, machine: Machine) -> Row {
 
 // The pane and the row that show the value at `location`.
 pub fn row_of(location: Location, machine: Machine) -> (Pane, Size) {
-  require travel.value_at(machine, location) is not none
+  proved require value_at(machine, location) is not none
+  claim never panics
+  claim subject(result.0, result.1, machine) is :value(_, shown) and shown == location
 
   match location {
     :stack(position) => (:stack, machine.stack.size - 1 - position)
-    :local(depth, slot) =>
-      (:frames, machine.frames[depth + 1..].sum(newer => 1 + newer.locals.size) + 1 + slot)
+    :local(depth, slot) => {
+      index = machine.frames[depth + 1..].sum(newer => 1 + newer.locals.size) + 1 + slot
+      proof finds_local(machine.frames, machine.frames.size, depth, slot, index)
+      (:frames, index)
+    }
     :cell(cell) => (:memory, cell)
     :line(index) => (:output, index)
+  }
+}
+
+// A local's row comes after those of all the newer frames.
+proof fn finds_local(frames: [Frame], count: Int, depth: Int, slot: Int, index: Int) {
+  require 0 <= depth < count <= frames.size and 0 <= slot < frames[depth].locals.size
+  require frames[depth].locals[slot] is not none
+  require index == frames[depth + 1..count].sum(newer => 1 + newer.locals.size) + 1 + slot
+  decreases count
+
+  claim subject_in_frames(frames, count, index) is :value(_, shown) and shown == :local(depth, slot)
+
+  if count > depth + 1 {
+    finds_local(frames, count - 1, depth, slot, index - 1 - frames[count - 1].locals.size)
   }
 }
 

@@ -175,6 +175,8 @@ pub fn Timeline.rewind(edit self, step: Size) {
 // The latest state before `step` that's at hand with no replay.
 pub fn Timeline.checkpoint_before(self, step: Size) -> Machine {
   proved require step > 0
+  claim never panics
+  claim result.steps < step and state_after(@program.value, result.steps) == result
 
   if @checkpoints.last_where(checkpoint => checkpoint.steps < step) is some(latest) {
     latest.value

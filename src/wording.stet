@@ -1,5 +1,6 @@
 // Says in words what the machine is about to do, and where its values came from.
-import ./machine { Fault, Machine, max_frames, max_output, max_stack }
+import ./machine { Fault, Machine, max_frames, max_output, max_stack, out_of_time }
+import ./meaning { can_step }
 import ./panes { Row }
 import ./program { Op, Operator, Place, Program }
 import ./stops { Reason }
@@ -90,7 +91,11 @@ pub fn origin(row: Row, program: Program) -> Text? {
 // Says what's about to happen to the row's value, which is now at `location`. Either the next step
 // touches it, or there's no next step.
 pub fn fate(row: Row, location: Location, stays: Bool, program: Program, machine: Machine) -> Text {
-  proved require machine.fits(program)
+  proved require machine.fits(program) and travel.value_at(machine, location) is not none
+  proved require not can_step(program, machine)
+    or travel.fate(program, machine, location) is not none
+  claim never panics except [out_of_time]
+  claim Machine.step.calls.size <= 1
 
   if machine.halt(program) is some(halt) {
     verb = if halt is :finished { "finishes" } else { "faults" }

@@ -89,12 +89,12 @@ pub proof fn line_is_true(program: Program, steps: Size, state: Machine, index: 
   }
 }
 
-proof fn passes_every_step(program: Program, earlier: Int, later: Int) {
+pub proof fn passes_every_step(program: Program, earlier: Int, later: Int) {
   require program.is_valid() and earlier <= later and state_after(program, later) is not none
   claim state_after(program, earlier) is not none
 }
 
-proof fn counts_its_steps(program: Program, steps: Size) {
+pub proof fn counts_its_steps(program: Program, steps: Size) {
   require program.is_valid()
   claim if state_after(program, steps) is some(state) { state.steps == steps }
 }
