@@ -108,3 +108,91 @@ pub fn jump_and_return(edit app: App, pane: Pane, run: Run) {
   run_in_full(edit app, run)
   _ = return_in_full(edit app)
 }
+
+// However many slices it takes, F ends, and arrives at the step that carried the value there.
+pub fn follow_back_in_full(edit app: App, pane: Pane) -> Pane? {
+  spec subject = (old app).selected_subject(pane)
+  proved require app.move is none
+  claim terminates
+  claim app.move is none and (result is none) == (subject is :nothing)
+  claim identical(app.timeline.program, old app.timeline.program)
+  claim if result is some(found) {
+    app.has_followed_back(old app, pane, found) and app.has_marked(old app, pane)
+  } else {
+    app.has_stayed(old app) and identical(app.trail, old app.trail)
+  }
+
+  loop {
+    invariant app.has_stayed(old app) and identical(app.trail, old app.trail)
+    invariant app.move is none or subject is not :nothing
+    decreases app.steps_to_follow_back(pane)
+
+    found = app.follow_back(pane)
+    if app.move is none { return found }
+  }
+}
+
+// Pressed again and again, F keeps to one value, and in the end arrives where Enter would have.
+pub fn follow_back_to_origin(edit app: App, first_pane: Pane) {
+  spec subject = (old app).selected_subject(first_pane)
+  proved require app.move is none and app.selected_subject(first_pane) is :value(_, _)
+  claim terminates
+  claim app.is_at_origin(subject, old app.timeline.now)
+
+  var pane = first_pane
+  loop {
+    invariant app.move is none and identical(app.timeline.program, old app.timeline.program)
+    invariant app.timeline.now.steps <= old app.timeline.now.steps
+    invariant subject is :value(first, _)
+      and app.selected_subject(pane) is :value(same, _)
+      and same == first
+    decreases app.timeline.now.steps
+
+    location = app.selected_row(pane)?.location else panic("a value is selected")
+    spec (code, now) = (app.timeline.program.value, app.timeline.now)
+    proof {
+      if subject is :value(value, _) {
+        search.placement_is_true(code, now.steps, now, location, value)
+      }
+    }
+
+    is_last_press = not was_carried(app.timeline, location)
+    pane = follow_back_in_full(edit app, pane) else panic("a value is selected")
+    if is_last_press { return }
+  }
+}
+
+fn was_carried(timeline: Timeline, location: Location) -> Bool {
+  claim terminates
+  claim result
+    == (last_placement(timeline.program.value, location, timeline.now.steps)?.source
+      is some(:carried(_)))
+
+  var behind = Lookback(timeline, location)
+  loop {
+    invariant identical(behind.timeline, timeline) and behind.location == location
+    decreases behind.steps_left()
+
+    behind.advance(slice_steps)
+    if behind.is_over() { return behind.found?.source is some(:carried(_)) }
+  }
+}
+
+// However many slices it has taken, f has either arrived or, once it's paused, changed nothing.
+pub fn follow_forward_until_paused(edit app: App, pane: Pane, slices: Size) -> Pane? {
+  claim app.move is none
+  claim if result is some(found) {
+    app.has_followed_forward(old app, pane, found) and app.has_marked(old app, pane)
+  } else {
+    app.has_stayed(old app) and identical(app.trail, old app.trail)
+  }
+
+  for _ in 0..slices {
+    invariant app.has_stayed(old app) and identical(app.trail, old app.trail)
+
+    if app.follow_forward(pane) is some(found) { return found }
+  }
+
+  app.pause()
+  none
+}
