@@ -59,9 +59,12 @@ Any key pauses a long `F` or `f`, and then it hasn't happened. Selecting another
 gives it up.
 
 ## Time and memory
-Every jump with Enter, `F` or `f` is remembered until `u` undoes it, and costs a few dozen bytes, however long
-the run and however full the machine. `u` runs the program to that moment again, so it can take as
-long as running there from the start with no stops. If you pause it, it hasn't happened.
+Every jump with Enter, `F` or `f` is remembered until `u` undoes it, and costs a few dozen bytes,
+however long the run and however full the machine. `u` runs the program to that moment again, so it
+can take as long as running there from the start with no stops. If you pause it, it hasn't happened.
+
+`F` and `f` search about as fast as the program runs. Measured by hand, each crossed 30,000,000
+steps in 0.6 s. `F` searches the latest steps first, so it's quick when the value moved recently.
 
 A condition may have 1,000 bytes. It slows a run each time that it's worked out, by some 30
 microseconds for the longest, but it doesn't hold up the keys. `R` can take a few times as long as
@@ -70,8 +73,8 @@ with the longest conditions. The slowest pause, with or without them, was about 
 fullest machine in a loop of calls that each open 256 locals.
 
 Measured by hand, a small program takes 3 MB, and one with 9,000 lines of output takes 51 MB after
-ten jumps or forty. The fullest machine took about 360 MB after a minute's run, and 470 MB once it
-had also made a long `u`.
+ten jumps or forty. The fullest machine took about 360 MB after a minute's run, 470 MB once it
+had also made a long `u`, and 590 MB after a long `f`, `F` and `u` in turn.
 
 ## The machine
 A program has one instruction on each line, and starts at `func main`.
@@ -138,18 +141,30 @@ These hold for every program that the assembler accepts. Each says where its pro
   the latest jump that it hasn't yet undone. Paused, it leaves the machine, the selection and the
   jumps as they were. Each row has the number of the value that it leads to, but its label, and
   giving its pane the focus, are only tested.
+- **`F` and `f`.** A step copies, moves and ends just the values that "Following a value" says, and
+  they're then where it says. `F` arrives just before the latest step that put a value in the
+  selected place. That step carried this very value, which has stayed there since, and it's selected
+  where the step takes it from. If no step carried it there, `F` arrives where Enter does, and
+  pressed again and again it always ends there. `f` arrives, with the same value selected, just
+  before the first later step that touches it, or else at the last moment. It stays only if there's
+  no value, the value is about to end or the machine has halted. Each arrival is a jump that `u`
+  undoes, and until it arrives, neither key has changed the machine, the selection or the jumps.
+  Their replies, the focus, and noticing what the mouse selects are only tested.
 - **Limits.** The machine never has more than 1,024 stack values, 256 frames of 256 locals, 256 cells
   or 10,000 lines of output. A run of any length keeps at most 456 checkpoints, which are copies of
-  the machine. A move back, or `u`, has one more set until it arrives. The number of jumps has no
-  limit, and what's kept for each has a fixed size, with no part of the machine in it.
+  the machine. Moves that are under way work on at most three more sets and one more machine. The
+  number of jumps has no limit, and what's kept for each has a fixed size, with no part of the
+  machine in it.
 - **Waiting.** A long move goes in slices, and can be paused between them. However long the program
   has run, a slice runs at most 600,000 instructions, counting those that it replays to go back.
   Whatever conditions are set, it works out at most 1,002,000 of their terms and operators. Left
-  alone, `←`, Enter and `u` always arrive.
+  alone, `←`, Enter, `F` and `u` always arrive. Each slice of `f` gets further, but in a program that
+  never ends, `f` may go on until it's paused.
 - **Panics.** The assembler can't panic on any text, and every address and name that it gives out is
-  in range. Stepping, running, Enter and `u` can't panic either, with two exceptions. A step count
-  past 2^56, which is decades of running, is checked at run time. That a condition is too short to
-  overflow the debugger's own stack is only tested. The proofs suppose that memory doesn't run out.
+  in range. Stepping, running, Enter, `F`, `f` and `u` can't panic either, with two exceptions. A
+  step count past 2^56, which is decades of running, is checked at run time. That a condition is too
+  short to overflow the debugger's own stack is only tested. The proofs suppose that memory doesn't
+  run out.
 
 The proofs end at the methods in src/app.stet. These are only tested: which key calls which method,
 that a long move is continued until a key pauses it, all that's drawn or put into words, that the
