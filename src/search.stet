@@ -81,9 +81,6 @@ pub fn Lookahead.advance(edit self, budget: Budget) -> Bool {
   }
 
   for taken in 0..budget {
-    invariant identical(@timeline.program, old @timeline.program)
-      and @start == old @start
-      and @from == old @from
     invariant @timeline.now.steps == old @timeline.now.steps + taken
     invariant Machine.step.calls.size <= taken
     invariant (@timeline.now.steps == @from and @location == @start)

@@ -170,7 +170,6 @@ fn was_carried(timeline: Timeline, location: Location) -> Bool {
 
   var behind = Lookback(timeline, location)
   loop {
-    invariant identical(behind.timeline, timeline) and behind.location == location
     decreases behind.steps_left()
 
     behind.advance(slice_steps)
