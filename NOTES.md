@@ -12,7 +12,8 @@ None.
 5. The machine never gives a wrong number: arithmetic is exact, or it faults.
 6. No program can hang the debugger or use up my computer's memory, however many jumps I make and
    whatever conditions I set.
-7. `u` brings me back to exactly where I pressed Enter, `F` or `f` or, if I pause it, changes nothing.
+7. `u` brings me back to exactly where I pressed Enter, `F` or `f` or, if I pause it, changes
+   nothing.
 8. Pressed again and again, `F` visits every step that carried this very value here, and no other,
    and then arrives where Enter would have.
 9. `f` never passes a step that touches the value. Neither key takes an equal number for it.
@@ -25,11 +26,12 @@ None.
 - Copying a value doesn't make it. A value is made by `push` or by arithmetic, and `load`, `store`,
   `dup`, `swap`, `over`, `call` and `print` only carry it.
 - An instruction that faults touches no value, and nor does the one that finishes the program. So
-  `f` on a local of the first frame doesn't say that it ends there, but that nothing else touches it.
+  `f` on a local of the first frame doesn't say that it ends there, but that nothing else touches
+  it.
 - Nothing touches a line of output, so `f` on a printed number goes to the program's last moment, or
   goes on until it's paused.
-- A long `F` or `f` is given up when the mouse selects another row, in any of the four panes. A click
-  on the code, on an empty pane or on the value itself lets it go on.
+- A long `F` or `f` is given up when the mouse selects another row, in any of the four panes. A
+  click on the code, on an empty pane or on the value itself lets it go on.
 - A watch stops before the change, with the arrow on the `store`, so that it's the same moment in
   both directions.
 - A run never stops at the moment that it starts from, so `r` or `R` at a stop moves on.

@@ -158,8 +158,8 @@ These hold for every program that the assembler accepts. Each says where its pro
 - **Waiting.** A long move goes in slices, and can be paused between them. However long the program
   has run, a slice runs at most 600,000 instructions, counting those that it replays to go back.
   Whatever conditions are set, it works out at most 1,002,000 of their terms and operators. Left
-  alone, `←`, Enter, `F` and `u` always arrive. Each slice of `f` gets further, but in a program that
-  never ends, `f` may go on until it's paused.
+  alone, `←`, Enter, `F` and `u` always arrive. Each slice of `f` gets further, but in a program
+  that never ends, `f` may go on until it's paused.
 - **Panics.** The assembler can't panic on any text, and every address and name that it gives out is
   in range. Stepping, running, Enter, `F`, `f` and `u` can't panic either, with two exceptions. A
   step count past 2^56, which is decades of running, is checked at run time. That a condition is too
