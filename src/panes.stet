@@ -162,7 +162,7 @@ pub fn row_of(location: Location, machine: Machine) -> (Pane, Size) {
 }
 
 // A local's row comes after those of all the newer frames.
-proof fn finds_local(frames: [Frame], count: Int, depth: Int, slot: Int, index: Int) {
+proof fn finds_local(frames: [Frame], count: Int, depth: Int, slot: Int, index: Size) {
   require 0 <= depth < count <= frames.size and 0 <= slot < frames[depth].locals.size
   require frames[depth].locals[slot] is not none
   require index == frames[depth + 1..count].sum(newer => 1 + newer.locals.size) + 1 + slot
