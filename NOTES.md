@@ -1,7 +1,9 @@
 # Notes
 
 ## Open questions
-None.
+- Should `n` and `N` stop at a breakpoint or a watch inside the call? Their ticket says that they
+  run until the call's return or its start, and doesn't mention stops. Rule 2 says that a run never
+  passes one, so they stop there, as `r` and `R` do. To pass stops, they'd need an exception to it.
 
 ## Rules that must always hold
 1. When I go back to a step, every cell, stack value, frame and line of output is exactly what it
@@ -18,6 +20,8 @@ None.
    and then arrives where Enter would have.
 9. `f` never passes a step that touches the value. Neither key takes an equal number for it.
 10. Following a value can't hang the debugger or use up my memory.
+11. `n` never goes beyond the return of this very call, nor `N` beyond its start. Neither takes
+    another call of the same function for it, however deep the recursion.
 
 ## Other rules
 - The machine has 256 cells, a stack of 1,024 values, 256 call frames and paper for 10,000 lines of
@@ -34,7 +38,9 @@ None.
   click on the code, on an empty pane or on the value itself lets it go on.
 - A watch stops before the change, with the arrow on the `store`, so that it's the same moment in
   both directions.
-- A run never stops at the moment that it starts from, so `r` or `R` at a stop moves on.
+- A run never stops at the moment that it starts from, so `r`, `R`, `n` or `N` at a stop moves on.
+- An `n` or `N` that ends at a stop forgets its call, as a paused one does.
+- An `N` that arrives at step 0 doesn't say that it's the start. As with `←`, the next one does.
 - A condition that has no answer, such as one that reads an unset local, stops the run and says why.
 - In a condition, the program's own names come before `top`, `stack`, `height`, `depth` and `step`.
   A condition has at most 1,000 bytes, which bounds its nesting, and a blank one always stops.
