@@ -7,7 +7,7 @@ import ./panes { Pane, Row, Subject }
 import ./program { Program }
 import ./search { Lookahead, Lookback, Placement, fate_at, last_placement, reaches }
 import ./stops { Breakpoint, Stops }
-import ./timeline { Budget, Replay, Timeline, is_stop, state_after, stays_open }
+import ./timeline { Budget, Replay, Timeline, is_closed, is_stop, state_after, stays_open }
 import ./travel { Location }
 import ./wording
 
@@ -16,8 +16,8 @@ part proofs/app
 // A slice of a move takes at most this many steps, which is a few milliseconds.
 const slice_steps = 200_000
 
-// `to_end` passes every stop.
-pub type Run = forward | backward | to_end
+// Only `to_end` passes stops. `to_return` also ends once the frame at `depth` has returned.
+pub type Run = forward | backward | to_end | to_return(depth: Size)
 
 // These can take more than one slice. Apart from a run, each has changed nothing until it arrives.
 pub type Move =
@@ -167,7 +167,8 @@ pub fn App.go_to_start(edit self) {
 }
 
 spec fn App.stops_at(self, run: Run, step: Int) -> Bool {
-  run is not :to_end and is_stop(@timeline.program.value, @stops, step)
+  (run is not :to_end and is_stop(@timeline.program.value, @stops, step))
+    or (run is :to_return(depth) and is_closed(@timeline.program.value, depth, step))
 }
 
 // A run that began at step `from` has come this far, and has passed no stop. It's over if it has
@@ -214,11 +215,21 @@ pub fn App.continue_run(edit self) {
     :forward => @timeline.run_forward(@stops, @budget)
     :backward => @timeline.run_backward(@stops, edit @replay, @budget)
     :to_end => @timeline.run_forward(Stops {}, @budget)
+    :to_return(depth) => @timeline.run_forward(@stops, @budget, depth)
   }
 
   if outcome is not :unfinished { @move = none }
   if outcome is :at_edge and run is :backward { @notice = "This is the start of the program." }
   @show_newest()
+}
+
+// Runs over the call at the arrow, or else takes one step.
+pub fn App.step_over(edit self) {
+  if @program().code[@now().address].op is :call(_) {
+    @start_run(:to_return(@now().frames.size))
+  } else {
+    @step_forward()
+  }
 }
 
 pub fn App.pause(edit self) {

@@ -201,7 +201,7 @@ fn Timeline.replay_to(edit self, step: Size) {
 }
 
 // `unfinished` asks for another slice, and `at_edge` means that the run has reached the start, the
-// end or a fault.
+// end, a fault or the far side of the call that it's running over.
 pub type Outcome = stopped | at_edge | unfinished
 
 // Both directions are claimed to stop at exactly these steps.
@@ -212,8 +212,16 @@ pub spec fn is_stop(program: Program, stops: Stops, step: Int) -> Bool {
     and (stops.is_watching(program, state) or stops.is_breaking(state))
 }
 
-// Goes to the next moment that's a stop, if that's within one slice.
-pub fn Timeline.run_forward(edit self, stops: Stops, budget: Budget) -> Outcome {
+// There's no frame at this depth at this step.
+pub spec fn is_closed(program: Program, depth: Int, step: Int) -> Bool {
+  require program.is_valid()
+
+  state_after(program, step) is some(state) and state.frames.size <= depth
+}
+
+// Goes to the next moment that's a stop, if that's within one slice. It goes no further than the
+// return of the frame at `depth`. The first frame, at 0, is never closed.
+pub fn Timeline.run_forward(edit self, stops: Stops, budget: Budget, depth: Size = 0) -> Outcome {
   proved require stops.fits(@program.value)
   claim terminates
   claim never panics except [out_of_time, "deep recursion"]
@@ -223,7 +231,13 @@ pub fn Timeline.run_forward(edit self, stops: Stops, budget: Budget) -> Outcome 
   claim every step in (old @now.steps + 1)..@now.steps { not is_stop(@program.value, stops, step) }
   claim (result is :stopped)
     == (@now.steps > old @now.steps and is_stop(@program.value, stops, @now.steps))
-  claim if result is :at_edge {
+  claim every step in (old @now.steps + 1)..@now.steps {
+    not is_closed(@program.value, depth, step)
+  }
+
+  claim if @now.steps > old @now.steps and @now.frames.size <= depth {
+    result is not :unfinished
+  } else if result is :at_edge {
     state_after(@program.value, @now.steps + 1) is none and not can_step(@program.value, @now)
   }
 
@@ -240,13 +254,14 @@ pub fn Timeline.run_forward(edit self, stops: Stops, budget: Budget) -> Outcome 
     invariant Machine.step.calls.size <= taken
     invariant condition.evaluate.calls.size == work < max_work(budget)
 
-    // None of the moments so far was a stop.
+    // None of the moments so far was a stop, or came after the return.
     invariant every step in (old @now.steps + 1)..=@now.steps {
-      not is_stop(@program.value, stops, step)
+      not is_stop(@program.value, stops, step) and not is_closed(@program.value, depth, step)
     }
 
     if not @step_forward() { return :at_edge }
     if stops.reason(@program.value, @now, edit work) is not none { return :stopped }
+    if @now.frames.size <= depth { return :at_edge }
     if work >= max_work(budget) { break }
   }
 

@@ -60,6 +60,7 @@ pub fn show(edit app: App) {
 fn shortcuts(edit app: App) {
   if ui.is_pressed(:right) { app.step_forward() }
   if ui.is_pressed(:left) { app.step_back() }
+  if ui.is_pressed(:char('n')) { app.step_over() }
   if ui.is_pressed(:char('r')) { app.start_run(:forward) }
   if ui.is_pressed(:char('R')) { app.start_run(:backward) }
   if ui.is_pressed(:char('s')) { app.go_to_start() }

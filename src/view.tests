@@ -684,6 +684,82 @@ test "a long F or f goes on after a click that selects no other value" {
   _ = screen.visit("u", ["300 c"])
 }
 
+// Presses the key once for each step that it should arrive at, and returns the last screen.
+fn Screen.arrive(edit self, key: Str, steps: [Int]) -> Text {
+  for step in steps { expect shows(@finish(key), "step {step.with_commas()} of") }
+  @press("")
+}
+
+fn Screen.step_to(edit self, step: Size) {
+  @app.go_to_start()
+  for _ in 0..step { @app.step_forward() }
+}
+
+test "n runs over a call, and steps anywhere else" {
+  var screen = open(average, each(1, 64, 200_000))
+  text = screen.arrive("n", [1, 65])
+  expect shows(text, "10▶ load total") and shows(text, "total 311")
+  _ = screen.arrive("n", [66])
+  expect shows(screen.press("u"), "There's no jump to return from.")
+}
+
+test "n keeps to this very call in a recursion" {
+  var screen = open_lines(samples.prints_on_return, each(1, 200_000))
+  screen.step_to(7)
+  expect pane_text(screen.arrive("n", [22]), :output) == "01" and screen.app.now().frames.size == 2
+  screen.step_to(each(13, 18))
+  _ = screen.arrive("n", [19])
+}
+
+test "n goes by the arrow, whichever frame is selected" {
+  var screen = open_lines(samples.prints_on_return)
+  screen.step_to(13)
+  screen.select(:frames, 4)
+  expect screen.position() == "13 main"
+  _ = screen.arrive("n", [19])
+  expect screen.session.focused_name() == "frames"
+  expect shows(screen.arrive("en", [25]), "The program has finished.")
+}
+
+test "n ends at a fault inside the call" {
+  var screen = open(factorial, each(100, 200_000))
+  screen.step_to(1944)
+  expect pane_text(screen.arrive("n", [2129]), :stack) == "top2432902008176640000"
+  screen.step_to(2136)
+  expect shows(screen.arrive("n", [2328, 2328]), "Fault on line 30")
+  expect screen.app.now().frames.size == 2
+}
+
+test "n stays at a call that faults" {
+  (lines, step, reason) = each(
+    ("func main, call f, end, func f x, end", 0, "it needs 1 value"),
+    ("func main, call main, end", 255, "there are already 256 frames"),
+  )
+  var screen = open_lines(lines)
+  expect shows(screen.arrive("n", [step, step]), reason)
+}
+
+test "n passes no breakpoint or watch, and forgets its call there" {
+  var screen = open(average, each(1, 200_000))
+  (keys, step, reason) = each(
+    (down.repeat(15) + "b", 4, "Breakpoint."),
+    (down.repeat(15) + "ci == 2 and not 0\r", 34, "Breakpoint."),
+    ("w" + down.repeat(5) + "w", 8, "Watch: total goes from 0 to 72."),
+  )
+  _ = screen.press(keys)
+  expect shows(screen.arrive("n", [1, step]), reason)
+  _ = screen.arrive("n", [step + 1])
+}
+
+test "a long n is paused by any key where it has got to, and the next starts afresh" {
+  var screen = open(average, 10)
+  expect shows(screen.press("nn"), "Running forward. Any key pauses.")
+  _ = screen.wait()
+  expect shows(screen.press(each(" ", "n", "q", "\x03")), "Paused.")
+  expect shows(screen.wait(), "step 21 of") and not screen.session.has_quit()
+  _ = screen.arrive("n", [22])
+}
+
 type Action =
   | step_on(samples.Small)
   | step_back
