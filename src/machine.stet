@@ -48,6 +48,8 @@ pub type Machine {
   pub readonly frames: List<Frame>,
   pub readonly cells: List<Value>,
   pub readonly output: List<Line> = [],
+  // The call that the latest step returned from, if it was a return.
+  pub readonly returned_from: Execution? = none,
 }
   // However long a program runs, the machine stays this small.
   claim @stack.size <= 1024 and 1 <= @frames.size <= 256 and @output.size <= 10_000
@@ -80,6 +82,7 @@ pub fn Machine.new(program: Program) -> Machine {
   claim result.fits(program)
   claim result.steps == 0 and result.address == program.functions[program.main].entry
   claim result.stack.is_empty() and result.output.is_empty() and result.frames.size == 1
+  claim result.returned_from is none
   claim every local in result.frames[0].locals { local is none }
   claim every at, cell in result.cells {
     cell.number == program.cells[at].initial and cell.origin == :declared(at)
@@ -144,6 +147,7 @@ pub fn Machine.step(edit self, program: Program) {
   claim if succeeds { meaning.are_next_frames(program, old self, @frames) }
   claim if succeeds { @output == meaning.next_output(program, old self) }
   claim if succeeds { @address == meaning.next_address(program, old self) }
+  claim if succeeds { @returned_from == meaning.returns_from(program, old self) }
 
   // A function never disturbs the values that its callers left on the stack.
   claim (old @stack)[..(old @frames)[old @frames.size - 1].floor].is_prefix_of(@stack)
@@ -165,7 +169,7 @@ pub fn Machine.step(edit self, program: Program) {
   }
 
   here = Execution { step: @steps, address: @address }
-  var next = @address + 1
+  var next = @address + 1, returned_from: Execution? = none
   match program.code[@address].op {
     :push(number) => @push(Value { number, origin: :made(here) })
     :pop => _ = @pop()
@@ -197,6 +201,7 @@ pub fn Machine.step(edit self, program: Program) {
       call = @frame().call else fail Halt.finished
       _ = @frames.pop()
       next = call.address + 1
+      returned_from = call
     }
     :halt => fail Halt.finished
     :print(_) => {
@@ -207,6 +212,7 @@ pub fn Machine.step(edit self, program: Program) {
   }
 
   @address = next
+  @returned_from = returned_from
   @steps = Size.of(@steps + 1) else out_of_time()
 }
 

@@ -119,3 +119,17 @@ test "every value was first on top of the stack just after the step that it name
     }
   }
 }
+
+test "just after a return, and only then, the machine knows which call it was" (
+  pieces: List<samples.Piece>,
+) {
+  states = samples.film(samples.generated(pieces), 200)
+  for step, state in states {
+    depth = state.frames.size
+    has_returned = step > 0 and states[step - 1].frames.size > depth
+    expect (state.returned_from is not none) == has_returned
+    if state.returned_from is some(call) {
+      expect states[..step].find_last_where(earlier => earlier.frames.size == depth) == call.step
+    }
+  }
+}

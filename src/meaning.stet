@@ -144,6 +144,13 @@ pub spec fn next_address(program: Program, before: Machine) -> Int {
   }
 }
 
+pub spec fn returns_from(program: Program, before: Machine) -> Execution? {
+  require can_step(program, before)
+
+  Turn { op, frame, .. } = turn(program, before)
+  if op is :ret { frame.call } else { none }
+}
+
 // The rest is how values travel, from "Following a value" in README.md, for the claims in
 // travel.stet. This is the position of the first operand, which is also where a result goes.
 spec fn first_operand(program: Program, machine: Machine) -> Int {
