@@ -16,8 +16,18 @@ part proofs/app
 // A slice of a move takes at most this many steps, which is a few milliseconds.
 const slice_steps = 200_000
 
-// Only `to_end` passes stops. `to_return` also ends once the frame at `depth` has returned.
-pub type Run = forward | backward | to_end | to_return(depth: Size)
+// Only `to_end` passes stops. `to_return` also ends once the frame at `depth` has returned, and
+// `back_to_call` once it's back at `step`.
+pub type Run = forward | backward | to_end | to_return(depth: Size) | back_to_call(step: Size)
+
+// How far back a run may go, or none if it goes forward.
+spec fn earliest_step(run: Run) -> Int? {
+  match run {
+    :backward => 0
+    :back_to_call(step) => step
+    :forward | :to_end | :to_return(_) => none
+  }
+}
 
 // These can take more than one slice. Apart from a run, each has changed nothing until it arrives.
 pub type Move =
@@ -175,9 +185,12 @@ spec fn App.stops_at(self, run: Run, step: Int) -> Bool {
 // reached a stop or can go no further, and otherwise it's still going.
 pub spec fn App.has_run(self, run: Run, from: Int) -> Bool {
   to = @timeline.now.steps
-  is_at_edge = if run is :backward { to == 0 } else { not can_step(@program(), @now()) }
+  (is_in_range, is_at_edge) = match earliest_step(run) {
+    some(earliest) => (min(from, earliest) <= to <= from, to <= earliest)
+    none => (to >= from, not can_step(@program(), @now()))
+  }
 
-  (if run is :backward { to <= from } else { to >= from })
+  is_in_range
     and (every step in (min(from, to) + 1)..max(from, to) { not @stops_at(run, step) })
     and if @move is none {
       (to != from and @stops_at(run, to)) or is_at_edge
@@ -206,8 +219,9 @@ pub fn App.continue_run(edit self) {
   claim (@timeline.now.steps - old @timeline.now.steps).abs() <= 200_000
 
   // Each slice gets somewhere.
-  claim if @move is some(:run(_)) and @timeline.now.steps == old @timeline.now.steps {
-    @move == :run(:backward) and @replay.has_progressed(old @replay, @timeline.now.steps, @budget)
+  claim if @move is some(:run(still)) and @timeline.now.steps == old @timeline.now.steps {
+    earliest_step(still) is some(earliest)
+      and @replay.has_progressed(old @replay, @timeline.now.steps, @budget, earliest)
   }
 
   some(:run(run)) = @move else return
@@ -216,6 +230,7 @@ pub fn App.continue_run(edit self) {
     :backward => @timeline.run_backward(@stops, edit @replay, @budget)
     :to_end => @timeline.run_forward(Stops {}, @budget)
     :to_return(depth) => @timeline.run_forward(@stops, @budget, depth)
+    :back_to_call(step) => @timeline.run_backward(@stops, edit @replay, @budget, step)
   }
 
   if outcome is not :unfinished { @move = none }
@@ -229,6 +244,15 @@ pub fn App.step_over(edit self) {
     @start_run(:to_return(@now().frames.size))
   } else {
     @step_forward()
+  }
+}
+
+// Runs back over the call that has just returned, or else goes back one step.
+pub fn App.step_back_over(edit self) {
+  if @now().returned_from is some(call) {
+    @start_run(:back_to_call(call.step))
+  } else {
+    @step_back()
   }
 }
 

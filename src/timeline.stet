@@ -125,8 +125,14 @@ pub spec fn Replay.steps_to(self, step: Int) -> Int {
 }
 
 // A run backward from `end` hasn't moved, but it has got nearer to searching, or will search less.
-pub spec fn Replay.has_progressed(self, before: Replay, end: Int, budget: Int) -> Bool {
-  start = max(end - min(@span, budget), 0)
+pub spec fn Replay.has_progressed(
+  self,
+  before: Replay,
+  end: Int,
+  budget: Int,
+  earliest: Int,
+) -> Bool {
+  start = max(end - min(@span, budget), earliest)
   @span < before.span or (@span == before.span and 0 < @steps_to(start) < before.steps_to(start))
 }
 
@@ -270,12 +276,14 @@ pub fn Timeline.run_forward(edit self, stops: Stops, budget: Budget, depth: Size
 
 // Goes to the last earlier moment that's a stop, if that's within one slice. The steps before now
 // can only be searched forward, so a search that's cut short can't tell which stop is the last.
-// Then the run stays where it is, and the next slice tries fewer steps.
+// Then the run stays where it is, and the next slice tries fewer steps. It goes no further back
+// than step `earliest`.
 pub fn Timeline.run_backward(
   edit self,
   stops: Stops,
   edit replay: Replay,
   budget: Budget,
+  earliest: Size = 0,
 ) -> Outcome {
   proved require stops.fits(@program.value) and replay.is_of(@program)
   claim terminates
@@ -290,17 +298,19 @@ pub fn Timeline.run_backward(
 
   claim (result is :stopped)
     == (@now.steps < old @now.steps and is_stop(@program.value, stops, @now.steps))
-  claim if result is :at_edge { @now.steps == 0 }
+  claim @now.steps >= min(old @now.steps, earliest)
+  claim if result is not :stopped { (result is :at_edge) == (@now.steps <= earliest) }
   spec span = min(old replay.span, budget)
   claim if result is :unfinished and @now.steps != old @now.steps - span {
-    @now.steps == old @now.steps and replay.has_progressed(old replay, @now.steps, budget)
+    @now.steps == old @now.steps and replay.has_progressed(old replay, @now.steps, budget, earliest)
   }
 
   // Only the conditions that it really meets make the next slice shorter.
   claim replay.span >= span or condition.evaluate.calls.size >= 5 * budget
 
   end = @now.steps
-  start = max(end - min(replay.span, budget), 0)
+  if end <= earliest { return :at_edge }
+  start = max(end - min(replay.span, budget), earliest)
   if not @go_to(start, edit replay, budget) { return :unfinished }
   search = @search_before(end, stops, budget)
   if search.reach < end {
@@ -315,7 +325,7 @@ pub fn Timeline.run_backward(
     return :stopped
   }
 
-  if start == 0 { :at_edge } else { :unfinished }
+  if start == earliest { :at_edge } else { :unfinished }
 }
 
 // What was found in the moments before step `reach`.

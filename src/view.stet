@@ -61,6 +61,7 @@ fn shortcuts(edit app: App) {
   if ui.is_pressed(:right) { app.step_forward() }
   if ui.is_pressed(:left) { app.step_back() }
   if ui.is_pressed(:char('n')) { app.step_over() }
+  if ui.is_pressed(:char('N')) { app.step_back_over() }
   if ui.is_pressed(:char('r')) { app.start_run(:forward) }
   if ui.is_pressed(:char('R')) { app.start_run(:backward) }
   if ui.is_pressed(:char('s')) { app.go_to_start() }
@@ -188,7 +189,7 @@ fn number_lines(number: Str, room: Int) {
 fn status_line(app: App) {
   if app.move is some(move) {
     doing = match move {
-      :run(:backward) => "Running backward"
+      :run(:backward | :back_to_call(_)) => "Running backward"
       :run(_) => "Running forward"
       :step_back | :jump_to_origin(_) => "Going back"
       :follow_back(_) => "Following the value back"
