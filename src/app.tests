@@ -133,3 +133,49 @@ test "F and f go where a tag on the value leads, from every row" (
     }
   }
 }
+
+test "n and N go where they would on a recording, from every step, however they're sliced" (
+  pieces: List<Piece>,
+  spacing: samples.Small,
+  budget: u8,
+) {
+  set_time_limit(120s)
+  built = samples.generated(pieces)
+
+  // No generated call takes as many as 40 steps, so each of these ends within the recording.
+  states = samples.film(built, 120)
+  var app = App {
+    title: "any",
+    timeline: Timeline.new(built, 5 * spacing + 1),
+    budget: Int(budget) % 20 + 1,
+  }
+
+  for step in 0..min(states.size, 80) {
+    for direction in [1, -1] {
+      var moved = copy app
+      if direction > 0 { moved.step_over() } else { moved.step_back_over() }
+      while moved.move is some(move) {
+        if move is :step_back { moved.step_back() } else { moved.continue_run() }
+      }
+
+      expect moved.now() == states[samples.step_over(states, step, direction)]
+    }
+
+    app.step_forward()
+  }
+}
+
+test "n and N keep to their own call at every depth of the deepest recursion" {
+  source = samples.prints_on_return.replace("push 2", "push 254").replace(",", "\n")
+  var app = App.new("deep", assemble(source))
+  app.step_forward()
+  for depth in 1..=255 {
+    at_call = copy app.now()
+    app.step_over()
+    expect app.now().frames.size == depth and app.now().output.size == 256 - depth
+    expect app.now().address == at_call.address + 1
+    app.step_back_over()
+    expect app.now() == at_call
+    for _ in 0..6 { app.step_forward() }
+  }
+}

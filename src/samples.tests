@@ -88,3 +88,15 @@ pub fn film(program: Program, steps: Int) -> List<Machine> {
     machine.step(program) catch _ { return states }
   }
 }
+
+// Where n (1) or N (-1) goes on a recording with no stops: one step that way, and then on for as
+// long as there are more frames than at first.
+pub fn step_over(states: [Machine], from: Int, direction: Int) -> Int {
+  var step = from
+  while 0 <= step + direction < states.size {
+    step += direction
+    if states[step].frames.size <= states[from].frames.size { break }
+  }
+
+  step
+}

@@ -317,6 +317,8 @@ test "no keys on any size of screen cause a panic" (
     "f",
     "F",
     "u",
+    "n",
+    "N",
     "R",
     "s",
     "b",
@@ -816,6 +818,8 @@ test "a long N is paused by any key where it has got to, and the next starts afr
 type Action =
   | step_on(samples.Small)
   | step_back
+  | step_over
+  | step_back_over
   | run_on
   | run_back
   | go_to_start
@@ -887,6 +891,14 @@ fn act(edit screen: Screen, edit model: Model, action: Action) {
   (keys, step) = match action {
     :step_on(tens) => (right.repeat(10 * tens + 1), min(model.step + 10 * tens + 1, last))
     :step_back => ("{left}", max(model.step - 1, 0))
+    :step_over => {
+      goal = samples.step_over(model.states, model.step, 1)
+      ("n", stops.first_where(stop => model.step < stop < goal) else goal)
+    }
+    :step_back_over => {
+      goal = samples.step_over(model.states, model.step, -1)
+      ("N", stops.last_where(stop => goal < stop < model.step) else goal)
+    }
     :run_on => ("r", stops.first_where(stop => stop > model.step) else last)
     :run_back => ("R", stops.last_where(stop => stop < model.step) else 0)
     :go_to_start => ("s", 0)
@@ -970,6 +982,20 @@ test "every two moves go where they should, with a breakpoint, a watch and a jum
   var screen = open(countdown)
   var model = Model { states: samples.film(screen.app.program(), 999) }
   for action in before + [each(moves), each(moves)] { act(edit screen, edit model, action) }
+}
+
+test "from every step, n and N go where they should, wherever a breakpoint is" {
+  set_time_limit(120s)
+  var screen = open_lines(samples.prints_on_return, 4)
+  var model = Model { states: samples.film(screen.app.program(), 999) }
+  act(edit screen, edit model, :toggle_breakpoint(u8(each(0..15))))
+  for step in 0..model.states.size {
+    for action in [Action.step_over, Action.step_back_over] {
+      screen.step_to(step)
+      model.step = step
+      act(edit screen, edit model, action)
+    }
+  }
 }
 
 const countdown = """
