@@ -24,6 +24,7 @@ machine just before that instruction acts.
 | Key | What it does |
 |-|-|
 | `→` `←` | Step forward, or back |
+| `n` `N` | Run over the call at the arrow, or back over the one that has just returned. Otherwise step |
 | `r` `R` | Run forward, or backward, to a breakpoint or a watch. Any key pauses a long move |
 | `s` `e` | Go to the start, or to the end, passing every stop |
 | `Tab` `↑` `↓` | Select a pane and a row. The mouse works too |
@@ -37,6 +38,15 @@ machine just before that instruction acts.
 A condition looks like `i == 3 and scores[i] > top`. It can use numbers, the function's locals,
 cells, `top`, `stack[1]` (the value below the top), `height` (of the stack), `depth` (the number of
 frames) and `step`, with `+ - * / %`, `== != < <= > >=`, `and`, `or`, `not` and parentheses.
+
+## Running over a call
+With the arrow on a `call`, `n` runs until that very call has returned, or the program finishes or
+faults. If the latest step was a return, `N` runs back to the `call` that opened it, with its
+arguments on the stack. Anywhere else they do what `→` and `←` do. They go by the arrow, whatever is
+selected, and leave the focus where it is.
+
+Both are runs, like `r` and `R`. They stop at a breakpoint or a watch inside the call, any key
+pauses them where they've got to, and `u` doesn't undo them. The next press starts afresh.
 
 ## Following a value
 A value is at a position on the stack, in a local of one call, in a cell or on a line of output.

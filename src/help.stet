@@ -17,6 +17,8 @@ const main_keys = [
 
 const keys = [
   ("→  ←", "step forward, back"),
+  ("n", "run forward over a call"),
+  ("N", "run backward over a call"),
   ("r  R", "run forward, backward"),
   ("s  e", "go to the start, the end"),
   ("Tab ↑↓", "select a pane, a row"),

@@ -290,6 +290,7 @@ test "the help fits, and closes" {
   expect shows(screen.press(""), "Enter origin f/F follow ? help q quit")
   text = screen.press("?")
   expect shows(text, "F follow the value back") and shows(text, "f follow the value forward")
+  expect shows(text, "n run forward over a call") and shows(text, "N run backward over a call")
   expect shows(text, "q quit") and shows(text, "Esc closes this.")
   expect shows(text, "Enter go to what made the value") and not text.contains("…")
   expect not shows(screen.press("\x1b"), "Esc closes") and not screen.session.has_quit()
