@@ -27,6 +27,13 @@ pub fn Debugger.open(source: Str) -> Debugger {
 
 fn Debugger.shown(self) -> Text { @screen.frame(0).text() }
 
+// The step that the top line shows.
+pub fn Debugger.step(self) -> Int {
+  shown = @shown()
+  after = shown.cut_text("step ").1 else panic("it shows no step, but {shown}")
+  after.cut(' ').0.replace(",", "").to_int() else panic("its step isn't a number: {shown}")
+}
+
 // Plays the program's output on the screen, until a whole frame shows `text`. A read can end
 // partway through a frame, and then the lower rows are still those of the frame before.
 pub fn Debugger.wait_for(edit self, text: Str) {
