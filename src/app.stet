@@ -7,7 +7,10 @@ import ./panes { Pane, Row, Subject }
 import ./program { Program }
 import ./search { Lookahead, Lookback, Placement, fate_at, last_placement, reaches }
 import ./stops { Breakpoint, Stops }
-import ./timeline { Budget, Replay, Timeline, is_closed, is_stop, state_after, stays_open }
+import ./timeline {
+  Budget, Replay, Timeline, follows_return, is_closed, is_stop, is_whole_call, state_after,
+  stays_open,
+}
 import ./travel { Location }
 import ./wording
 
@@ -240,6 +243,15 @@ pub fn App.continue_run(edit self) {
 
 // Runs over the call at the arrow, or else takes one step.
 pub fn App.step_over(edit self) {
+  spec before = old @timeline.now
+  claim never panics except [out_of_time, "deep recursion"]
+  claim if @program().code[before.address].op is :call(_) {
+    @has_run(:to_return(before.frames.size), before.steps)
+  } else {
+    @move == old @move
+      and @now().steps == before.steps + if can_step(@program(), before) { 1 } else { 0 }
+  }
+
   if @program().code[@now().address].op is :call(_) {
     @start_run(:to_return(@now().frames.size))
   } else {
@@ -249,6 +261,17 @@ pub fn App.step_over(edit self) {
 
 // Runs back over the call that has just returned, or else goes back one step.
 pub fn App.step_back_over(edit self) {
+  spec before = old @timeline.now
+  spec previous = max(before.steps - 1, 0)
+  claim never panics except [out_of_time, "deep recursion"]
+  claim if before.returned_from is some(call) {
+    @has_run(:back_to_call(call.step), before.steps)
+  } else if @move is none {
+    @now().steps == previous
+  } else {
+    @is_nearer(old self, :step_back, previous)
+  }
+
   if @now().returned_from is some(call) {
     @start_run(:back_to_call(call.step))
   } else {

@@ -31,6 +31,72 @@ pub fn step_back_in_full(edit app: App) {
   }
 }
 
+// n on a `call`, as the view drives it, until it ends or has had this many more slices.
+pub fn run_over_call(edit app: App, slices: Size) {
+  spec program = old app.timeline.program.value
+  spec before = old app.timeline.now
+  spec from = before.steps
+  spec depth = before.frames.size
+  proved require app.program().code[app.now().address].op is :call(_)
+
+  // It's never beyond the return of this very call, nor past a stop.
+  claim app.now().steps >= from and stays_open(program, depth, from, app.now().steps - 1)
+  claim every step in (from + 1)..app.now().steps { not is_stop(program, old app.stops, step) }
+
+  // It ends only at that return, at a stop or at the program's last moment.
+  claim if app.move is none {
+    is_whole_call(program, from, app.now().steps)
+      or (app.now().steps > from and is_stop(program, old app.stops, app.now().steps))
+      or not can_step(program, app.now())
+  }
+
+  app.step_over()
+  for _ in 0..slices {
+    invariant app.has_run(:to_return(depth), from)
+
+    app.continue_run()
+  }
+
+  spec to = app.timeline.now.steps
+  prove every step in (from + 1)..to { state_after(program, step) is not none } by {
+    timeline.passes_every_step(program, step, to)
+  }
+
+  proof {
+    if from < to and is_closed(program, depth, to) {
+      timeline.first_close_is_return(program, from, before, to)
+    }
+  }
+}
+
+// N after a return, in the same way.
+pub fn run_back_over_call(edit app: App, slices: Size) {
+  spec program = old app.timeline.program.value
+  spec before = old app.timeline.now
+  spec start = before.returned_from?.step else 0
+  proved require follows_return(app.timeline.program.value, app.timeline.now.steps)
+
+  // It's never beyond the start of this very call, nor past a stop.
+  claim is_whole_call(program, start, before.steps) and start <= app.now().steps <= before.steps
+  claim every step in (app.now().steps + 1)..before.steps {
+    not is_stop(program, old app.stops, step)
+  }
+
+  // It ends only at that start, or at a stop.
+  claim if app.move is none {
+    app.now().steps == start
+      or (app.now().steps < before.steps and is_stop(program, old app.stops, app.now().steps))
+  }
+
+  proof timeline.return_is_true(program, before.steps, before)
+  app.step_back_over()
+  for _ in 0..slices {
+    invariant app.has_run(:back_to_call(start), before.steps)
+
+    app.continue_run()
+  }
+}
+
 // However many slices it takes, Enter ends, and arrives at the origin of what was selected at
 // first.
 pub fn jump_in_full(edit app: App, pane: Pane) -> Bool {

@@ -70,6 +70,57 @@ pub spec fn stays_open(program: Program, depth: Int, from: Int, to: Int) -> Bool
   }
 }
 
+// Step `from` is a `call`, and the frame that it opens stays open until just before step `to`. The
+// arrow is then on the next instruction, in the caller's frame.
+pub spec fn is_whole_call(program: Program, from: Int, to: Int) -> Bool {
+  require program.is_valid()
+
+  from < to
+    and state_after(program, from) is some(before)
+    and state_after(program, to) is some(after)
+    and program.code[before.address].op is :call(_)
+    and stays_open(program, before.frames.size, from, to - 1)
+    and after.frames.size == before.frames.size
+    and after.address == before.address + 1
+}
+
+// The machine names a call exactly when its latest step was a return, and that's this very call.
+pub proof fn return_is_true(program: Program, steps: Size, state: Machine) {
+  require program.is_valid() and state_after(program, steps) == state
+
+  claim (state.returned_from is not none) == follows_return(program, steps)
+  claim if state.returned_from is some(call) { is_whole_call(program, call.step, steps) }
+
+  if steps > 0 and state_after(program, steps - 1) is some(earlier) and earlier.frames.size > 1 {
+    call_is_true(program, steps - 1, earlier, earlier.frames.size - 1)
+  }
+}
+
+pub spec fn follows_return(program: Program, step: Int) -> Bool {
+  require program.is_valid()
+
+  step > 0
+    and state_after(program, step - 1) is some(earlier)
+    and program.code[earlier.address].op is :ret
+}
+
+// The first moment after a call that has no frame at its depth is the return of that very call.
+pub proof fn first_close_is_return(program: Program, from: Size, before: Machine, to: Size) {
+  require program.is_valid() and state_after(program, from) == before
+  require program.code[before.address].op is :call(_)
+  require from < to and is_closed(program, before.frames.size, to)
+  require stays_open(program, before.frames.size, from, to - 1)
+
+  claim is_whole_call(program, from, to)
+
+  passes_every_step(program, from + 1, to)
+  prove to > from + 1
+  if state_after(program, to) is some(after) and state_after(program, to - 1) is some(earlier) {
+    prove earlier.frames.size > before.frames.size
+    return_is_true(program, to, after)
+  }
+}
+
 // Going back to where a line was printed arrives at the step that added that line to the output.
 pub proof fn line_is_true(program: Program, steps: Size, state: Machine, index: Size) {
   require program.is_valid() and state_after(program, steps) == state
