@@ -91,6 +91,7 @@ pub fn run_back_over_call(edit app: App, slices: Size) {
   proof timeline.return_is_true(program, before.steps, before)
   app.step_back_over()
   for _ in 0..slices {
+    // Each slice is still headed for the same call, so together they make one run.
     invariant app.has_run(:back_to_call(start), before.steps)
 
     app.continue_run()
