@@ -76,6 +76,9 @@ can take as long as running there from the start with no stops. If you pause it,
 `F` and `f` search about as fast as the program runs. Measured by hand, each crossed 30,000,000
 steps in 0.6 s. `F` searches the latest steps first, so it's quick when the value moved recently.
 
+`n` and `N` are as fast as `r` and `R`. Measured by hand, they crossed a call of 60,000,000 steps in
+1.7 s and 2.9 s, where `r` and `R` took 1.6 s and 2.8 s.
+
 A condition may have 1,000 bytes. It slows a run each time that it's worked out, by some 30
 microseconds for the longest, but it doesn't hold up the keys. `R` can take a few times as long as
 `r` where a long condition is met in bursts. Measured by hand, a key pauses a run in about 30 ms
@@ -141,6 +144,11 @@ These hold for every program that the assembler accepts. Each says where its pro
   step that's about to change a watched cell's number. No move in time changes them. A condition is
   worked out exactly. Reading its text, and putting a breakpoint or a watch on the line or cell that
   you selected, are only tested.
+- **`n` and `N`.** On a `call`, `n` never goes beyond the return of that very call. Unless you pause
+  it, it ends only there, with the arrow on the next instruction in the same frame, or at a stop,
+  the end or a fault. After a return, `N` never goes beyond the `call` that opened it, and ends only
+  there or at a stop. Neither passes a stop or changes the jumps. Anywhere else, they go to the same
+  step as `→` and `←`. That a long one does arrive, and that the focus stays, are only tested.
 - **Instructions.** Each does just what the table above says, to just those operands, and arithmetic
   is exact. It faults only in the cases listed, always does so then, and gives the right reason.
   A fault changes nothing. src/meaning.stet is the table as the proofs read it. That a line of
@@ -171,10 +179,10 @@ These hold for every program that the assembler accepts. Each says where its pro
   alone, `←`, Enter, `F` and `u` always arrive. Each slice of `f` gets further, but in a program
   that never ends, `f` may go on until it's paused.
 - **Panics.** The assembler can't panic on any text, and every address and name that it gives out is
-  in range. Stepping, running, Enter, `F`, `f` and `u` can't panic either, with two exceptions. A
-  step count past 2^56, which is decades of running, is checked at run time. That a condition is too
-  short to overflow the debugger's own stack is only tested. The proofs suppose that memory doesn't
-  run out.
+  in range. Stepping, running, `n`, `N`, Enter, `F`, `f` and `u` can't panic either, with two
+  exceptions. A step count past 2^56, which is decades of running, is checked at run time. That a
+  condition is too short to overflow the debugger's own stack is only tested. The proofs suppose
+  that memory doesn't run out.
 
 The proofs end at the methods in src/app.stet. These are only tested: which key calls which method,
 that a long move is continued until a key pauses it, all that's drawn or put into words, that the
