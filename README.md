@@ -134,57 +134,60 @@ past 1,024 values on the stack, 256 frames or 10,000 lines of output. Memory has
 and a function up to 256 locals, counting its parameters.
 
 ## What's proved
-These hold for every program that the assembler accepts. Each says where its proof stops.
+These hold for every program that the assembler accepts. The next section says where they stop.
 
 - **Going back.** However you come to a step, the whole machine is exactly as it was on going
   straight there.
-- **Stops.** However long an `r` or `R` runs, it passes no stop. Unless you pause it, it ends only at
-  a stop, the start, the end or a fault. Both directions have the same stops, which are exactly
-  these: each arrival at a breakpoint whose condition is absent, true or has no answer, and each
-  step that's about to change a watched cell's number. No move in time changes them. A condition is
-  worked out exactly. Reading its text, and putting a breakpoint or a watch on the line or cell that
-  you selected, are only tested.
-- **`n` and `N`.** On a `call`, `n` never goes beyond the return of that very call. Unless you pause
-  it, it ends only there, with the arrow on the next instruction in the same frame, or at a stop,
-  the end or a fault. After a return, `N` never goes beyond the `call` that opened it, and ends only
-  there or at a stop. Neither passes a stop or changes the jumps. Anywhere else, they go to the same
-  step as `→` and `←`. That a long one does arrive, and that the focus stays, are only tested.
 - **Instructions.** Each does just what the table above says, to just those operands, and arithmetic
   is exact. It faults only in the cases listed, always does so then, and gives the right reason.
-  A fault changes nothing. src/meaning.stet is the table as the proofs read it. That a line of
-  source becomes the instruction that it spells is only tested.
-- **Enter and `u`.** Enter arrives just before the very step that made the selected value, opened
-  the selected frame or printed the selected `say`. For a number that was declared, it goes to
-  step 0 and selects the declaration. Whatever you do next, `u` returns to the moment and the row of
-  the latest jump that it hasn't yet undone. Paused, it leaves the machine, the selection and the
-  jumps as they were. Each row has the number of the value that it leads to, but its label, and
-  giving its pane the focus, are only tested.
-- **`F` and `f`.** A step copies, moves and ends just the values that "Following a value" says, and
-  they're then where it says. `F` arrives just before the latest step that put a value in the
-  selected place. That step carried this very value, which has stayed there since, and it's selected
-  where the step takes it from. If no step carried it there, `F` arrives where Enter does, and
-  pressed again and again it always ends there. `f` arrives, with the same value selected, just
-  before the first later step that touches it, or else at the last moment. It stays only if there's
-  no value, the value is about to end or the machine has halted. Each arrival is a jump that `u`
-  undoes, and until it arrives, neither key has changed the machine, the selection or the jumps.
-  Their replies, the focus, and noticing what the mouse selects are only tested.
+  A fault changes nothing. src/meaning.stet is the table as the proofs read it.
+- **Stops.** A stop is an arrival at a breakpoint whose condition is absent, true or has no answer,
+  or a step that's about to change a watched cell's number. Conditions are worked out exactly. Both
+  directions have the same stops, and no move in time changes them. However long an `r` or `R` runs,
+  it passes none. Unless you pause it, it ends only at a stop, the start, the end or a fault.
+- **`n` and `N`.** On a `call`, `n` never goes beyond the return of that very call. After a return,
+  `N` never goes back beyond the `call` that opened it. Unless you pause them, they end only there,
+  or at a stop, the end or a fault. Neither passes a stop or changes what `u` will undo. Anywhere
+  else, they go to the same step as `→` and `←`.
+- **Enter.** It arrives just before the very step that made the selected value, opened the selected
+  frame or printed the selected `say`. For a number that was declared, it goes to step 0 and selects
+  the declaration. A row's number is that of the value that Enter traces from it.
+- **`F`.** It arrives just before the latest step that copied or moved this very value to where it
+  is, and selects it where that step takes it from. If no step did, it arrives where Enter does, and
+  pressed again and again it always ends there. A step copies, moves and ends just the values that
+  "Following a value" says.
+- **`f`.** It arrives, with the same value selected, just before the first later step that touches
+  it, or else at the last moment. It stays only if there's no value, the value is about to end, or
+  the program has finished or faulted.
+- **`u`.** Whatever you do after an Enter, `F` or `f`, `u` returns to the moment and the row of the
+  latest one that it hasn't yet undone. Until it arrives, none of these four keys has changed the
+  machine, the selection or what `u` will undo.
 - **Limits.** The machine never has more than 1,024 stack values, 256 frames of 256 locals, 256 cells
   or 10,000 lines of output. A run of any length keeps at most 456 checkpoints, which are copies of
-  the machine. Moves that are under way work on at most three more sets and one more machine. The
-  number of jumps has no limit, and what's kept for each has a fixed size, with no part of the
-  machine in it.
-- **Waiting.** A long move goes in slices, and can be paused between them. However long the program
-  has run, a slice runs at most 600,000 instructions, counting those that it replays to go back.
-  Whatever conditions are set, it works out at most 1,002,000 of their terms and operators. Left
-  alone, `←`, Enter, `F` and `u` always arrive. Each slice of `f` gets further, but in a program
-  that never ends, `f` may go on until it's paused.
-- **Panics.** The assembler can't panic on any text, and every address and name that it gives out is
-  in range. Stepping, running, `n`, `N`, Enter, `F`, `f` and `u` can't panic either, with two
+  the machine. A move that's under way may hold further sets of them. Each has that limit, but how
+  many sets there are isn't proved. What's kept for each jump has a fixed size.
+- **Waiting.** A long move is done in slices. However long the program has run, a slice runs at most
+  600,000 instructions, counting those that it replays to go back. Whatever conditions are set, it
+  works out at most 1,002,000 of their terms and operators. Left alone, `←`, Enter, `F` and `u`
+  always arrive. Each slice of `f` gets further, but in a program that never ends, `f` may go on
+  until it's paused. That a long `r`, `R`, `e`, `n` or `N` does arrive is only tested.
+- **Crashes.** The assembler can't crash on any text, and every address and name that it gives out
+  is in range. Stepping, running, `n`, `N`, Enter, `F`, `f` and `u` can't crash either, with two
   exceptions. A step count past 2^56, which is decades of running, is checked at run time. That a
   condition is too short to overflow the debugger's own stack is only tested. The proofs suppose
   that memory doesn't run out.
 
-The proofs end at the methods in src/app.stet. These are only tested: which key calls which method,
-that a long move is continued until a key pauses it, all that's drawn or put into words, that the
-assembler accepts every correct program, and reading the file. Indexes in that code, and in the code
-that reads a condition, are checked at run time. Bytes and seconds aren't proved.
+## What's only tested
+The proofs end at the methods in src/app.stet, and leave these out. REVIEWS.md has the bugs that
+were found in them.
+
+- **Reading a program or a condition.** That the file is read and every correct program is accepted.
+  That each instruction, declaration and condition means what its text says, and that line numbers
+  are right.
+- **Keys and the mouse.** Which key does what, and that a long move goes on until a key pauses it.
+  Which pane has the focus, and noticing what the mouse selects. That a breakpoint or a watch goes
+  on the line or cell that you selected.
+- **The screen.** All that's drawn or put into words, including the name beside each number.
+- **Other crashes.** Drawing, reading a condition, and setting a breakpoint or a watch aren't proved
+  to be free of them. Their indexes are checked at run time.
+- **Bytes and seconds.** The proofs count values and steps, not memory or time.
