@@ -70,3 +70,54 @@ All of it was on the built program, in a real terminal.
    whose text is `word` 32 times and then `is`. Output shows the first eight lines, with no 777 and
    no `…`, and `↓`, End, Page Down and the wheel show no more. Selecting the row gives its number
    below the panes, but the end of so long a `say` can't be read on that screen.
+
+## 2027-01-07, at f92caac
+One small bug, in how a row is drawn. I found no wrong move, wrong value, lost work or crash. The
+code hasn't changed since the review above, so its two bugs and two questions are still open.
+
+### What I tried
+All of it was on the built program, in a real terminal, and where the review above didn't look.
+
+- 27,301 random keys, clicks and resizes on 96 generated programs with loops, recursion, arrays and
+  faults, of up to 38,967 steps, against a model of my own. They covered every move, watches and
+  random conditions, some with no answer. The step, the reason for each stop, the visible rows of
+  all four panes and the selected value's origin always agreed, and the selection stayed in view.
+- The condition's dialog: editing an earlier condition, a refused edit and then Esc, a paste of
+  several lines, too long a condition, and clicks, Tab and a resize while it's open.
+- A run of 1,200,000,004 steps. `e` took 32 s, 300 presses of `←` then took 0.1 s, and `R` took 75 s
+  to reach a watch at step 1. A rare condition stopped at the same five steps in both directions.
+- Bursts of `←`, `→` and `R` with the frames, cells and output full or nearly so. In a loop of calls
+  there, the slowest pause took 0.33 s, which is about what README.md says.
+- A resize, a paste, Ctrl-Z, SIGSTOP and a closed terminal during a run, and clicks and a resize
+  during a long `F`. A source file that's a link, a pipe, a folder or the debugger itself.
+- Output that's blank, indented or negative, and numbers of 19 digits.
+
+### Bug: an array's index is broken across two lines with no mark
+
+    array temperatures[200]
+    func main
+        push 120
+        push 31
+        store temperatures[]
+    end
+
+- **Input.** At 80 by 24, press `e`, `w`, and `↓` 120 times.
+- **Right answer.** The index 120 stays on one line, or its break is marked. NOTES.md says "A row
+  that's too wide for its pane wraps, and each break in a number is marked with `…`."
+- **What it did.** Memory showed this, so cells 120 to 129 all begin like cell 12, and the 31 comes
+  straight after `0]`. The values themselves are right.
+
+      temperatures[11
+      9]
+                    0
+      temperatures[12
+      0]
+                   31
+
+### For the owner to decide
+**Should a condition be able to reach the debugger's names when the program uses them too?** NOTES.md
+says that the program's come first, but README.md doesn't, and the dialog still lists `top`,
+`stack[1]` and `step` with no warning. A learner who builds a stack of her own is likely to declare
+`array stack[4]` and `cell top`. With those, and a `main` of `push 5` and `pop`, the condition
+`top == 5 or stack[0] == 5` on the `pop` doesn't stop, though the Stack pane has a row `top` with 5
+at that step. No condition can then read the values on the machine's stack.
