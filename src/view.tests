@@ -264,6 +264,60 @@ test "a condition with no answer stops the run, and says why" {
   )
 }
 
+// Opens the dialog for this line, counted from 1, and returns the screen. The code has the focus.
+fn Screen.open_dialog(edit self, line: Size) -> Text { @press(home + down.repeat(line - 1) + "c") }
+
+fn Screen.break_if(edit self, line: Size, condition: Str) {
+  _ = @open_dialog(line)
+  expect shows(@press("\x15{condition}\r"), "Line {line} stops if")
+}
+
+const own_stack = "array stack[4], cell top, func main, push 7, push 5, add, end"
+const own_step = "func main, push 9, call walk, push 1, end, func walk step, load step, pop, end"
+
+test "the dialog lists a word with its $ only where that line's function has the name" {
+  (lines, line, top, stack, step) = each(
+    (own_stack, 6, "$top", "$stack", "step"),
+    (own_step, 8, "top", "stack", "$step"),
+    (own_step, 4, "top", "stack", "step"),
+  )
+  var screen = open_lines(lines)
+  text = screen.open_dialog(line)
+  expect shows(text, "cells, {top}, {stack}[1], height, ") and shows(text, " depth, {step} ")
+  expect shows(text, "scores[i] > {top} ")
+}
+
+test "a condition reads both the machine's stack and the program's own" {
+  var screen = open_lines(own_stack)
+  screen.break_if(6, "$top == 5 and $stack[1] == 7 and top == 0 and stack[1] == 0")
+  expect shows(screen.arrive("r", [2]), "Breakpoint.")
+  expect shows(screen.arrive("eR", [2]), "Breakpoint.")
+  screen.break_if(6, "top == 5")
+  expect shows(screen.arrive("sr", [3]), "The program has finished.")
+
+  // The program does have a `stack[2]`.
+  screen.break_if(6, "$stack[2] == 0")
+  expect shows(screen.arrive("sr", [2]), "The condition has no answer: there's no $stack[2].")
+}
+
+test "a word with $ is the debugger's own, whether or not a local has its name" {
+  (line, condition, step) = each(
+    (8, "step == 9 and $step == 3 and $height == 1 and $depth == 2", 3),
+    (4, "step == 5", 5),
+    (4, "$step == 5", 5),
+  )
+  var screen = open_lines(own_step)
+  screen.break_if(line, condition)
+  expect shows(screen.arrive("r", [step]), "Breakpoint.")
+}
+
+test "any other use of $ is refused" {
+  var screen = open_lines("cell total, {own_stack}")
+  condition = each("$total == 1", "$ top == 5", "$5 == 5", "$", "$$top", "top$", "$not 1", "$(top)")
+  expect shows(screen.press("c{condition}\r"), "Stop at line")
+  expect screen.app.stops.breakpoints.is_empty()
+}
+
 test "running back to a watched cell finds the store that changed it" {
   var screen = open(average)
   expect shows(screen.press("ew"), "Select a cell")
