@@ -318,6 +318,55 @@ test "any other use of $ is refused" {
   expect screen.app.stops.breakpoints.is_empty()
 }
 
+// What a program uses a word for. A condition in `inner` can see only the first three.
+type Purpose = cell | array | local | local_of_main | function | label | nothing
+
+// Line 3 is a `pop` in `inner`. By then, whatever `words[at]` names there holds 100 + at.
+fn declaring(words: [Str], purposes: [Purpose]) -> Text {
+  var outside = "", in_main = "", in_inner = ""
+  for at, word in words {
+    match purposes[at] {
+      :cell => outside.add(", cell {word} = {100 + at}")
+      :array => outside.add(", array {word}[2] = 0 {100 + at}")
+      :local => in_inner.add(", local {word}, push {100 + at}, store {word}")
+      :local_of_main => in_main.add(", local {word}")
+      :function => outside.add(", func {word}, end")
+      :label => in_inner.add(", {word}:")
+      :nothing => {}
+    }
+  }
+
+  inner = "func inner, jump begin, stop: pop, ret, begin:{in_inner}, push 50, jump stop, end"
+  "{inner}, func main{in_main}, push 60, push 70, call inner, end{outside}"
+}
+
+test "whatever I declare, my names mean mine, and the dialog's words mean the debugger's" (
+  purposes: [Purpose; 5],
+) {
+  words = ["top", "stack", "height", "depth", "step"]
+  var screen = open_lines(declaring(words, purposes))
+  step = 6 + 2 * purposes.count(purpose => purpose is :local)
+  numbers = [50, 70, 3, 2, step]
+  dialog = screen.open_dialog(3).cut_text("cells,").1 else panic("it lists the values")
+  _ = screen.press("\x1b")
+
+  var terms = List<Text>()
+  for at, word in words {
+    is_mine = purposes[at] is :cell | :array | :local
+    if is_mine {
+      terms.push("{word}{if purposes[at] is :array { "[1]" } else { "" }} == {100 + at}")
+    }
+
+    listed = dialog.words().first_where(each => each.contains(word)) else panic("it lists {word}")
+    terms.push("{listed.trim_suffix(",")} == {numbers[at]}")
+    terms.push("${word}{if word == "stack" { "[1]" } else { "" }} == {numbers[at]}")
+    expect listed.starts_with("$") == is_mine
+  }
+
+  screen.break_if(3, terms.join(" and "))
+  expect shows(screen.arrive("r", [step]), "Breakpoint.")
+}
+
 test "running back to a watched cell finds the store that changed it" {
   var screen = open(average)
   expect shows(screen.press("ew"), "Select a cell")
