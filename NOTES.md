@@ -22,6 +22,8 @@
 10. Following a value can't hang the debugger or use up my memory.
 11. `n` never goes beyond the return of this very call, nor `N` beyond its start. Neither takes
     another call of the same function for it, however deep the recursion.
+12. A name in a condition means what I declared, if I declared it, and a word with `$` always means
+    the debugger's own.
 
 ## Other rules
 - The machine has 256 cells, a stack of 1,024 values, 256 call frames and paper for 10,000 lines of
@@ -42,8 +44,8 @@
 - An `n` or `N` that ends at a stop forgets its call, as a paused one does.
 - An `N` that arrives at step 0 doesn't say that it's the start. As with `←`, the next one does.
 - A condition that has no answer, such as one that reads an unset local, stops the run and says why.
-- In a condition, the program's own names come before `top`, `stack`, `height`, `depth` and `step`.
-  A condition has at most 1,000 bytes, which bounds its nesting, and a blank one always stops.
+  If it reads past the machine's stack, and the program has taken `stack`, the reason says `$stack`.
+- A condition has at most 1,000 bytes, which bounds its nesting, and a blank one always stops.
 - Storing the number that a cell already holds isn't a change. Locals can't be watched.
 - `b` or `c` on a line with no instruction acts on the next instruction below it.
 - `Enter` on a value that was declared, and never made, goes to step 0 and selects the declaration.

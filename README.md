@@ -39,6 +39,11 @@ A condition looks like `i == 3 and scores[i] > top`. It can use numbers, the fun
 cells, `top`, `stack[1]` (the value below the top), `height` (of the stack), `depth` (the number of
 frames) and `step`, with `+ - * / %`, `== != < <= > >=`, `and`, `or`, `not` and parentheses.
 
+The program's names come first: if a cell, an array or a local of that line's function is named
+`top`, then `top` means that. `$top`, `$stack[1]`, `$height`, `$depth` and `$step` always mean the
+debugger's own, in any program, and the dialog lists a word with its `$` where the program has taken
+it. Any other use of `$` is refused.
+
 ## Running over a call
 With the arrow on a `call`, `n` runs until that very call has returned, or the program finishes or
 faults. If the latest step was a return, `N` runs back to the `call` that opened it, with its

@@ -13,7 +13,7 @@ type Expression =
   | local(slot: Size, name: Text)
   | cell(Size)
   | element(Array, index: Expression)
-  | stack(index: Expression)
+  | stack(name: Text, index: Expression)
   | height
   | depth
   | step
@@ -34,7 +34,7 @@ spec fn parts(expression: Expression) -> Int {
   claim result >= 1
 
   1 + match expression {
-    :element(_, index) | :stack(index) => parts(index)
+    :element(_, index) | :stack(_, index) => parts(index)
     :compute(_, left, right) | :both(left, right) | :either(left, right) =>
       parts(left) + parts(right)
     :number(_) | :local(_, _) | :cell(_) | :height | :depth | :step => 0
@@ -62,7 +62,7 @@ spec fn is_in_range(expression: Expression, cell_count: Int, local_count: Int) -
     :cell(cell) => cell < cell_count
     :element(array, index) =>
       array.first_cell + array.size <= cell_count and is_in_range(index, cell_count, local_count)
-    :stack(index) => is_in_range(index, cell_count, local_count)
+    :stack(_, index) => is_in_range(index, cell_count, local_count)
     :compute(_, left, right) | :both(left, right) | :either(left, right) =>
       is_in_range(left, cell_count, local_count) and is_in_range(right, cell_count, local_count)
     :number(_) | :height | :depth | :step => true
@@ -172,6 +172,11 @@ fn Parser.term(edit self) -> Expression {
   }
 
   if @input.eat_token("(") { return @closed_by(")") }
+  if @input.eat_token("$") {
+    return @own_word(@input.eat_while(name_bytes))
+      else fail Trouble { message: "`$` can only begin $top, $stack, $height, $depth or $step" }
+  }
+
   word = @input.eat_word(name_bytes)
   if word.is_empty() { fail @expected("a number or a name") }
   if word[0].is_digit() { number(word) } else { @named(word) }
@@ -205,17 +210,28 @@ fn Parser.named(edit self, name: Str) -> Expression {
     some(:local(slot)) => :local(slot, name)
     some(:cell(cell)) => :cell(cell)
     some(:element(array)) => :element(array, @index())
-    none => match name {
-      "top" => :stack(:number(0))
-      "stack" => :stack(@index())
-      "height" => :height
-      "depth" => :depth
-      "step" => :step
-      else => fail Trouble {
-        message: "there's no `{name}` in {@program.functions[@function].name}",
-      }
-    }
+    none => @own_word(name)
+      else fail Trouble { message: "there's no `{name}` in {@program.functions[@function].name}" }
   }
+}
+
+// Returns none if it isn't one of the debugger's words.
+fn Parser.own_word(edit self, word: Str) -> Expression? {
+  claim if succeeds and result is some(own) { @has_read_rest(old self, own, word.size) }
+
+  match word {
+    "top" => :stack(spelling("stack", @program, @function), :number(0))
+    "stack" => :stack(spelling("stack", @program, @function), @index())
+    "height" => :height
+    "depth" => :depth
+    "step" => :step
+    else => none
+  }
+}
+
+// The shortest way to write one of the debugger's words in this function.
+pub fn spelling(word: Str, program: Program, function: Size) -> Text {
+  if program.place(function, word) is none { "{word}" } else { "${word}" }
 }
 
 // Whether the condition is true at this moment, or none if it has no answer.
@@ -233,7 +249,7 @@ spec fn worth(expression: Expression, machine: Machine) -> Int? {
       at = try worth(index, machine)
       if 0 <= at < array.size { machine.cells.get(array.first_cell + at)?.number } else { none }
     }
-    :stack(index) => machine.stack.reversed().get(try worth(index, machine))?.number
+    :stack(_, index) => machine.stack.reversed().get(try worth(index, machine))?.number
     :height => machine.stack.size
     :depth => machine.frames.size
     :step => machine.steps
@@ -288,9 +304,9 @@ fn evaluate(expression: Expression, machine: Machine, edit work: Size) -> Int {
       if not (0 <= at < array.size) { fail Trouble { message: "there's no {array.name}[{at}]" } }
       machine.cells[array.first_cell + at].number
     }
-    :stack(index) => {
+    :stack(name, index) => {
       at = evaluate(index, machine, edit work)
-      if not (0 <= at < machine.stack.size) { fail Trouble { message: "there's no stack[{at}]" } }
+      if not (0 <= at < machine.stack.size) { fail Trouble { message: "there's no {name}[{at}]" } }
       machine.stack[machine.stack.size - 1 - at].number
     }
     :height => machine.stack.size

@@ -49,6 +49,7 @@ test "a condition that can't be read says where" {
   expect answer("a > 1") == "expected an index in [ ] at `> 1`"
   expect answer("c +") == "expected a number or a name at the end"
   expect answer("notc") == "there's no `notc` in f"
+  expect answer("$c") == "`$` can only begin $top, $stack, $height, $depth or $step"
 }
 
 test "the deepest conditions don't overflow the stack" {
@@ -87,7 +88,7 @@ fn grow(edit trees: List<Written>, part: Part) {
     Written { expression: :local(0, "p"), text: "p" },
     Written { expression: :local(1, "q"), text: "q" },
     Written { expression: :cell(0), text: "c" },
-    Written { expression: :stack(:number(0)), text: "top" },
+    Written { expression: :stack("stack", :number(0)), text: "top" },
     Written { expression: :height, text: "height" },
     Written { expression: :depth, text: "depth" },
     Written { expression: :step, text: "step" },
@@ -103,7 +104,7 @@ fn grow(edit trees: List<Written>, part: Part) {
       expression: :element(Array { name: "a", first_cell: 1, size: 2 }, right.expression),
       text: "a[{right.text}]",
     }
-    :stack => Written { expression: :stack(right.expression), text: "stack[{right.text}]" }
+    :stack => Written { expression: :stack("stack", right.expression), text: "stack[{right.text}]" }
     :negate => Written {
       expression: :compute(:sub, :number(0), right.expression),
       text: "- {right.within(Int(Binding.term))}",

@@ -1,21 +1,16 @@
 // What the screen shows, and what each key does.
+import arrays
 import extra/term_ui as ui
 import extra/tui { Color, Style }
 import ./app { App }
 import ./code_view
+import ./condition
 import ./help
 import ./panes { Pane, Row }
+import ./program { Program }
 import ./wording
 
 const muted = Style { dim: true }
-
-const condition_help = """
-  For example: i == 3 and scores[i] > top
-  Values     locals, cells, top, stack[1], height,
-             depth, step
-  Operators  + - * / % == != < <= > >= and or not ( )
-  Enter sets the breakpoint, and Esc cancels.
-  """
 
 // This runs again after every key or timer, so change the state only inside a handler.
 pub fn show(edit app: App) {
@@ -260,9 +255,26 @@ fn condition_dialog(edit app: App) {
       is_entered = ui.text_input("text", edit draft.text, placeholder: "always")
       if ui.has_changed("typed", draft.text) { draft.problem.clear() }
       ui.text(draft.problem, style: Style { color: :red })
-      ui.text(condition_help, style: muted)
+      ui.text(condition_help(app.program(), address), style: muted)
       if is_entered { app.accept_condition() }
       if ui.is_pressed(:escape) { app.draft = none }
     },
   )
+}
+
+// Each word is spelled so that it means the debugger's own at this instruction.
+fn condition_help(program: Program, address: Size) -> Text {
+  function = program.code[address].function
+  [top, stack, height, depth, step] = arrays.map(
+    ["top", "stack", "height", "depth", "step"],
+    word => condition.spelling(word, program, function),
+  )
+
+  """
+    For example: i == 3 and scores[i] > {top}
+    Values     locals, cells, {top}, {stack}[1], {height},
+               {depth}, {step}
+    Operators  + - * / % == != < <= > >= and or not ( )
+    Enter sets the breakpoint, and Esc cancels.
+    """
 }
