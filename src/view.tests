@@ -318,6 +318,35 @@ test "any other use of $ is refused" {
   expect screen.app.stops.breakpoints.is_empty()
 }
 
+const own_not = "cell not = 5, func main, push 1, pop, end"
+
+test "a cell named `not` is read as that cell" {
+  (condition, step) = each(("not - 1 == 0", 2), ("not - 1 == 4", 1), ("not == 5", 1))
+  var screen = open_lines(own_not)
+  screen.break_if(4, condition)
+  expect shows(screen.arrive("r", [step]), if step == 1 { "Breakpoint." } else { "has finished" })
+}
+
+test "where `not` is a name, it's neither offered nor taken as an operator" {
+  var screen = open_lines(own_not)
+  expect shows(screen.open_dialog(4), "and or ( )")
+  expect shows(screen.press("not top\r"), "expected `and`, `or` or the end at `top`")
+  expect screen.app.stops.breakpoints.is_empty()
+}
+
+test "a function, a label or another function's local named `not` changes nothing" {
+  var screen = open_lines(
+    each(
+      own_step.replace("walk", "not"),
+      own_step.replace("pop", "not: pop"),
+      "{own_step}, func other not, end",
+    )
+  )
+  expect shows(screen.open_dialog(8), "and or not ( )")
+  _ = screen.press("not top == 0\r")
+  expect shows(screen.arrive("r", [3]), "Breakpoint.")
+}
+
 // What a program uses a word for. A condition in `inner` can see only the first three.
 type Purpose = cell | array | local | local_of_main | function | label | nothing
 
