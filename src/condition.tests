@@ -83,15 +83,23 @@ fn Written.within(self, loosest: Int) -> Text {
   if Int(@binding) < loosest { "({@text})" } else { @text }
 }
 
-fn grow(edit trees: List<Written>, part: Part) {
+// One of the debugger's words, which needs its `$` only if the program has declared it.
+fn own(word: Str, declared: [Str]) -> Text {
+  if declared.has(word) { "${word}" } else { "{word}" }
+}
+
+// `declared` has the names of the parameter, the local, the cell and the array.
+fn grow(edit trees: List<Written>, part: Part, declared: [Str; 4]) {
+  [p, q, c, a] = declared
+  stack = own("stack", declared)
   names = [
-    Written { expression: :local(0, "p"), text: "p" },
-    Written { expression: :local(1, "q"), text: "q" },
-    Written { expression: :cell(0), text: "c" },
-    Written { expression: :stack("stack", :number(0)), text: "top" },
-    Written { expression: :height, text: "height" },
-    Written { expression: :depth, text: "depth" },
-    Written { expression: :step, text: "step" },
+    Written { expression: :local(0, p), text: p },
+    Written { expression: :local(1, q), text: q },
+    Written { expression: :cell(0), text: c },
+    Written { expression: :stack(stack, :number(0)), text: own("top", declared) },
+    Written { expression: :height, text: own("height", declared) },
+    Written { expression: :depth, text: own("depth", declared) },
+    Written { expression: :step, text: own("step", declared) },
   ]
   if part is :number(n) {
     return trees.push(Written { expression: :number(n), text: "{n}" })
@@ -101,14 +109,16 @@ fn grow(edit trees: List<Written>, part: Part) {
   right = trees.pop() else names[0]
   trees.push(match part {
     :element => Written {
-      expression: :element(Array { name: "a", first_cell: 1, size: 2 }, right.expression),
-      text: "a[{right.text}]",
+      expression: :element(Array { name: a, first_cell: 1, size: 2 }, right.expression),
+      text: "{a}[{right.text}]",
     }
-    :stack => Written { expression: :stack("stack", right.expression), text: "stack[{right.text}]" }
+    :stack => Written { expression: :stack(stack, right.expression), text: "{stack}[{right.text}]" }
     :negate => Written {
       expression: :compute(:sub, :number(0), right.expression),
       text: "- {right.within(Int(Binding.term))}",
     }
+    :deny if declared.has("not") =>
+      joined(right, :compute(:eq), Written { expression: :number(0), text: "0" })
     :deny => Written {
       expression: :compute(:eq, right.expression, :number(0)),
       text: "not {right.within(Int(Binding.comparison))}",
@@ -139,12 +149,27 @@ table binding_of(operator: Operator) -> Binding {
   else                 => :comparison
 }
 
-// Working a condition out is proved. This checks that it's the condition that was typed.
-test "any condition reads back as it was written" (parts: List<Part>) {
-  built = assemble(source.replace(",", "\n"))
+fn check_reads_back(parts: [Part], declared: [Str; 4]) {
+  [p, q, c, a] = declared
+  built = assemble("cell {c}\narray {a}[2]\nfunc main\nend\nfunc f {p}\nlocal {q}\nend")
   var trees = List<Written>()
-  for part in parts.first_items(30) { grow(edit trees, part) }
+  for part in parts.first_items(30) { grow(edit trees, part, declared) }
   for tree in trees {
     expect parse(tree.text, built, 1).expression.value == tree.expression
   }
+}
+
+// Working a condition out is proved. This checks that it's the condition that was typed.
+test "any condition reads back as it was written" (parts: List<Part>) {
+  check_reads_back(parts, ["p", "q", "c", "a"])
+}
+
+test "it does so when the program's names are words of the condition's own" (
+  parts: List<Part>,
+  picks: [u8; 4],
+) {
+  var words: List<Str> = ["not", "and", "or", "top", "stack", "height", "depth", "step"]
+  var declared: [Str; 4] = [""; 4]
+  for at, pick in picks { declared[at] = words.remove(Int(pick) % words.size) }
+  check_reads_back(parts, declared)
 }
