@@ -45,6 +45,8 @@
 - An `N` that arrives at step 0 doesn't say that it's the start. As with `←`, the next one does.
 - A condition that has no answer, such as one that reads an unset local, stops the run and says why.
   If it reads past the machine's stack, and the program has taken `stack`, the reason says `$stack`.
+- The dialog doesn't list `not` where the program has taken it. A name `and` or `or` means the
+  program's own wherever a value belongs, and the word is still an operator between two values.
 - A condition has at most 1,000 bytes, which bounds its nesting, and a blank one always stops.
 - Storing the number that a cell already holds isn't a change. Locals can't be watched.
 - `b` or `c` on a line with no instruction acts on the next instruction below it.

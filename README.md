@@ -42,7 +42,9 @@ frames) and `step`, with `+ - * / %`, `== != < <= > >=`, `and`, `or`, `not` and 
 The program's names come first: if a cell, an array or a local of that line's function is named
 `top`, then `top` means that. `$top`, `$stack[1]`, `$height`, `$depth` and `$step` always mean the
 debugger's own, in any program, and the dialog lists a word with its `$` where the program has taken
-it. Any other use of `$` is refused.
+it. Any other use of `$` is refused. Where a cell, an array or a local of that function is named
+`not`, the word always means that, and is no longer an operator: write `x == 0` for `not x`. The
+names of functions and labels change nothing.
 
 ## Running over a call
 With the arrow on a `call`, `n` runs until that very call has returned, or the program finishes or

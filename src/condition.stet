@@ -141,7 +141,10 @@ fn Parser.conjunction(edit self) -> Expression {
 fn Parser.comparison(edit self) -> Expression {
   claim if succeeds { @has_read(old self, result) }
 
-  if @input.eat_keyword("not", name_bytes) { return :compute(:eq, @comparison(), :number(0)) }
+  if has_negation(@program, @function) and @input.eat_keyword("not", name_bytes) {
+    return :compute(:eq, @comparison(), :number(0))
+  }
+
   left = @sum()
   if @operator(comparisons) is some(operator) { :compute(operator, left, @sum()) } else { left }
 }
@@ -232,6 +235,12 @@ fn Parser.own_word(edit self, word: Str) -> Expression? {
 // The shortest way to write one of the debugger's words in this function.
 pub fn spelling(word: Str, program: Program, function: Size) -> Text {
   if program.place(function, word) is none { "{word}" } else { "${word}" }
+}
+
+// Whether `not` is an operator in this function. It stands where a name could, as `and` and `or`
+// never do, so it has to give way to one.
+pub fn has_negation(program: Program, function: Size) -> Bool {
+  program.place(function, "not") is none
 }
 
 // Whether the condition is true at this moment, or none if it has no answer.

@@ -262,7 +262,7 @@ fn condition_dialog(edit app: App) {
   )
 }
 
-// Each word is spelled so that it means the debugger's own at this instruction.
+// It offers only what means the debugger's own word or operator at this instruction.
 fn condition_help(program: Program, address: Size) -> Text {
   function = program.code[address].function
   [top, stack, height, depth, step] = arrays.map(
@@ -270,11 +270,12 @@ fn condition_help(program: Program, address: Size) -> Text {
     word => condition.spelling(word, program, function),
   )
 
+  logic = if condition.has_negation(program, function) { "and or not" } else { "and or" }
   """
     For example: i == 3 and scores[i] > {top}
     Values     locals, cells, {top}, {stack}[1], {height},
                {depth}, {step}
-    Operators  + - * / % == != < <= > >= and or not ( )
+    Operators  + - * / % == != < <= > >= {logic} ( )
     Enter sets the breakpoint, and Esc cancels.
     """
 }
