@@ -819,6 +819,20 @@ test "a long F or f goes on after a click that selects no other value" {
   _ = screen.visit("u", ["300 c"])
 }
 
+test "a long Enter is given up by a click on another pane's value, but not on its own" {
+  wait = "func wait, push 160, again:, push 1, sub, dup, jnz again, pop, end"
+  calls = "call wait, push 7, call wait, call wait, call wait, call wait"
+  var screen = open_lines("cell c = 5, func main, {calls}, end, {wait}", 100)
+  _ = screen.arrive("e", [3221])
+  expect shows(screen.press("\t\r"), "Going back")
+  expect shows(screen.visit(click(45, 13), ["3221 c"]), "5 was declared on line 1.")
+  expect shows(screen.visit("u", ["3221 c"]), "There's no jump to return from.")
+
+  expect shows(screen.press(click(45, 3) + "\r"), "Going back")
+  expect shows(screen.arrive(click(45, 3), [644]), "This instruction makes 7.")
+  _ = screen.visit("u", ["3221 top"])
+}
+
 // Presses the key once for each step that it should arrive at, and returns the last screen.
 fn Screen.arrive(edit self, key: Str, steps: [Int]) -> Text {
   for step in steps { expect shows(@finish(key), "step {step.with_commas()} of") }
