@@ -833,6 +833,53 @@ test "a long Enter is given up by a click on another pane's value, but not on it
   _ = screen.visit("u", ["3221 top"])
 }
 
+// From the first row of this pane that has a value, Enter, F and f each take several slices.
+fn amid_waits(pane: Pane, has_output: Bool = true) -> Screen {
+  wait = "func wait, push 20, again:, push 1, sub, dup, jnz again, pop, end"
+  output = if has_output { "print" } else { "pop" }
+  fill = "push 1, store x, push 2, store c, push 3, {output}, push 4, push 5"
+  main = "func main, local x, call wait, {fill}, call wait, call wait, end"
+  var screen = open_lines("cell c, cell d, {main}, {wait}", 40)
+  screen.step_to(176)
+  screen.select(pane, if pane is :frames { 1 } else { 0 })
+  screen
+}
+
+test "wherever the mouse acts, a long Enter, F or f arrives unless another row was selected" {
+  set_time_limit(120s)
+  (key, pane) = (each("\r", "F", "f"), each(Pane.all))
+  has_output = pane is :frames | :output
+  var screen = amid_waits(pane, has_output)
+  rows = screen.app.selected
+  expect shows(screen.press(key), "Any key pauses.")
+
+  // The code, and the first two lines of each pane.
+  (column, row) = if each(true, false) { (10, 4) } else { (each(45, 65), each(3, 4, 13, 14)) }
+  _ = screen.press(each(click(column, row), "\x1b[<65;{column};{row}M"))  // or the wheel
+
+  focused = Pane.from_name(screen.session.focused_name() else "") else pane
+  is_elsewhere = focused != pane and screen.app.selected_row(focused) is not none
+  if is_elsewhere or screen.app.selected != rows {
+    _ = screen.visit("", [screen.position()])
+    expect shows(screen.arrive("u", [176]), "There's no jump to return from.")
+  } else {
+    var twin = amid_waits(pane, has_output)
+    expect beside_code(screen.finish("")) == beside_code(twin.finish(key))
+    expect screen.app.now().steps != 176
+    _ = screen.arrive("u", [176])
+  }
+}
+
+test "a click keeps its value selected, whichever slice of a jump is due with it" {
+  var screen = amid_waits(:stack)
+  _ = screen.press(each("\r", "F", "f"))
+  for _ in 0..each(0..7) { _ = screen.wait() }
+  screen.session.send_keys(click(45, 13))
+  screen.session.advance(1ms)
+  _ = screen.finish("")
+  expect screen.position().ends_with(" c")
+}
+
 // Presses the key once for each step that it should arrive at, and returns the last screen.
 fn Screen.arrive(edit self, key: Str, steps: [Int]) -> Text {
   for step in steps { expect shows(@finish(key), "step {step.with_commas()} of") }
