@@ -24,6 +24,7 @@
     another call of the same function for it, however deep the recursion.
 12. A name in a condition means what I declared, if I declared it, and a word with `$` always means
     the debugger's own.
+13. Once I've selected another value, no Enter, `F` or `f` that I pressed before moves me.
 
 ## Other rules
 - The machine has 256 cells, a stack of 1,024 values, 256 call frames and paper for 10,000 lines of
@@ -36,8 +37,8 @@
   it.
 - Nothing touches a line of output, so `f` on a printed number goes to the program's last moment, or
   goes on until it's paused.
-- A long `F` or `f` is given up when the mouse selects another row, in any of the four panes. A
-  click on the code, on an empty pane or on the value itself lets it go on.
+- A long Enter, `F` or `f` is given up when the mouse selects another row, in any of the four panes.
+  A click on the code, on an empty pane or on the value itself lets it go on.
 - A watch stops before the change, with the arrow on the `store`, so that it's the same moment in
   both directions.
 - A run never stops at the moment that it starts from, so `r`, `R`, `n` or `N` at a stop moves on.
@@ -53,8 +54,7 @@
 - `Enter` on a value that was declared, and never made, goes to step 0 and selects the declaration.
 - Going back replays from a checkpoint, and old checkpoints are sparse. So after a very long run, a
   move far back can take about an eighth of the time that those steps took to run. Any key pauses
-  it, and a paused `←` or `Enter` hasn't happened. Selecting another value by mouse gives up an
-  `Enter` too.
+  it, and a paused `←` or `Enter` hasn't happened.
 - `u` remembers every jump, and returns to the moment, pane and row of the latest one that it hasn't
   undone, whether that's ahead or behind. It passes every breakpoint and watch, and leaves them set.
   A long `u` says that it's under way. The mouse doesn't pause it.

@@ -72,8 +72,8 @@ value, it does what `Enter` does.
 last moment. If the instruction at the arrow moves the value, `f` follows it on. If that copies it,
 `f` keeps to the original, and if that ends it, `f` stays.
 
-Any key pauses a long `F` or `f`, and then it hasn't happened. Selecting another value by mouse
-gives it up.
+Any key pauses a long Enter, `F` or `f`, and then it hasn't happened. Selecting another value by
+mouse gives it up in the same way.
 
 ## Time and memory
 Every jump with Enter, `F` or `f` is remembered until `u` undoes it, and costs a few dozen bytes,

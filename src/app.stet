@@ -41,6 +41,14 @@ pub type Move =
   | follow_forward(Pane)
   | return_from_origin
 
+// The pane whose selected row the move is tracing. Selecting any other row gives the move up.
+pub fn Move.source(self) -> Pane? {
+  match self {
+    :jump_to_origin(pane) | :follow_back(pane) | :follow_forward(pane) => pane
+    :run(_) | :step_back | :return_from_origin => none
+  }
+}
+
 // A condition that's being typed, for the breakpoint at `address`.
 pub data Draft { address: Size, text: Text, problem: Text = "" }
 
@@ -124,7 +132,7 @@ pub fn App.select(edit self, pane: Pane, row: Size) {
   // A jump that's under way never goes on toward some other value.
   claim @move is not some(:jump_to_origin(_) | :follow_back(_) | :follow_forward(_))
 
-  if @move is some(:jump_to_origin(_) | :follow_back(_) | :follow_forward(_)) { @pause() }
+  if @move?.source() is not none { @pause() }
   @selected[Int(pane)] = row
   @notice.clear()
 }

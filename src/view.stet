@@ -141,10 +141,8 @@ fn value_list(edit app: App, pane: Pane, columns: Size) {
   })
 
   // Giving this pane the focus selects another value too, even if its row stays the same.
-  is_chosen_instead = count > 0
-    and ui.has_focus(pane.name)
-    and app.move is some(:follow_back(from) | :follow_forward(from))
-    and from != pane
+  is_chosen_instead =
+    count > 0 and ui.has_focus(pane.name) and app.move?.source() is some(from) and from != pane
   if selected != app.selected[Int(pane)] or is_chosen_instead { app.select(pane, selected) }
 }
 
