@@ -23,7 +23,11 @@ fn open(source: Str, budget: Budget = 200_000) -> Screen {
 // Returns the text on the screen after these keys are typed.
 fn Screen.press(edit self, keys: Str) -> Text {
   @session.send_keys(keys)
-  @session.render((edit provider) => with ui.View = edit provider { show(edit @app) }).text()
+  @render().text()
+}
+
+fn Screen.render(edit self) -> tui.Frame {
+  @session.render((edit provider) => with ui.View = edit provider { show(edit @app) })
 }
 
 // Lets one more slice of a long move run.
@@ -536,6 +540,31 @@ test "no name or number is cut short, in any pane" (
   expect pane_text(text, :frames) == "{name}←line4{name}{shown}main"
   expect pane_text(text, :memory).starts_with("●a{name}[0]{shown}")
   expect pane_text(text, :output) == "{name}{shown}"
+}
+
+// What can be seen of the selected row in the pane that has the focus, without blanks at the ends.
+fn Screen.selected_lines(edit self) -> List<Text> {
+  ui.highlighted_text(@render()).lines().map(line => "{line.trim()}")
+}
+
+const temperatures =
+  "array temperatures[200], func main, push 120, push 31, store temperatures[], end"
+
+test "an index that doesn't fit after its name goes whole on the next line" {
+  var screen = open_lines(temperatures)
+  _ = screen.press("ew" + down.repeat(9))
+  expect screen.selected_lines() == ["temperatures[9]", "0"]
+  _ = screen.press(down.repeat(111))
+  expect screen.selected_lines() == ["temperatures", "[120]", "31"]
+}
+
+test "an index is broken only if it's wider than its pane, and then the break is marked" {
+  var screen = open_lines(temperatures)
+  _ = screen.press("ew" + down.repeat(120) + each("", "w"))
+  screen.session.resize((36, 40))
+  expect screen.selected_lines().last_items(2) == ["[120]", "31"]
+  screen.session.resize((32, 40))
+  expect screen.selected_lines().last_items(4) == ["[1…", "…20…", "…]", "31"]
 }
 
 test "a click selects a line of code" {
