@@ -567,6 +567,85 @@ test "an index is broken only if it's wider than its pane, and then the break is
   expect screen.selected_lines().last_items(4) == ["[1…", "…20…", "…]", "31"]
 }
 
+// The line breaker keeps some of these with whatever follows them, such as a number.
+table Scrap | text: Str {
+  word      | "word"
+  space     | " "
+  bracket   | "("
+  minus     | "-"
+  wide      | "漢"
+}
+
+// Each pane gets a row with the number, in a machine of this shape.
+data Shape { letters: u8, caption: List<Scrap>, number: Int, index: u8, is_watched: Bool }
+
+// A row has a name or a text, and then some words that have to be read whole.
+data Expected { pane: Pane, row: Size, name: Text, words: List<Text> }
+
+// Returns the screen at the program's end, and what some of its rows should have.
+fn Shape.open(self, name: Str, caption: Str) -> (Screen, List<Expected>) {
+  (number, index) = ("{@number}", Int(@index))
+  var screen = open("""
+    array a{name}[{index + 1}] = {"0 ".repeat(index)}{number}
+    func main
+      push {number}{"\n dup".repeat(index + 2)}
+      print "{caption}"
+      call {name}
+    end
+    func {name} {name}
+      local u{name}
+      halt
+    end
+    """)
+  _ = screen.press("e")
+  screen.app.select(:memory, index)
+  if @is_watched { screen.app.toggle_watch() }
+  position = if index == 0 { "top" } else { "[{index}]" }
+  (
+    screen,
+    [
+      Expected { pane: :stack, row: index, name: "", words: [position, number] },
+      Expected { pane: :frames, row: 0, name, words: ["←", "line", "{index + 7}"] },
+      Expected { pane: :frames, row: 1, name, words: [number] },
+      Expected { pane: :frames, row: 2, name: "u{name}", words: ["(unset)"] },
+      Expected { pane: :memory, row: index, name: "a{name}", words: ["[{index}]", number] },
+      Expected { pane: :output, row: 0, name: caption, words: [number] },
+    ],
+  )
+}
+
+fn Screen.lines_of(edit self, expected: Expected, size: (Int, Int)) -> List<Text> {
+  @session.resize(size)
+  @app.select(expected.pane, expected.row)
+  while @session.focused_name() != expected.pane.name { _ = @press("\t") }
+  @selected_lines()
+}
+
+// Each word is on one line, or has every break in it marked on both sides.
+fn has_whole(lines: [Text], words: [Text]) -> Bool {
+  text = lines.join("\n").replace("…\n…", "")
+  words.all(word => text.contains(word))
+}
+
+// Below 28 columns, a pane has no room for a digit between two marks.
+test "no pane breaks a number or an index without a mark" (shape: Shape, extra_columns: u8) {
+  set_time_limit(120s)
+  caption = shape.caption.first_items(12).map(scrap => scrap.text).join("")
+  var (screen, rows) = shape.open("n".repeat(1 + Int(shape.letters) % 40), caption)
+  for expected in rows {
+    lines = screen.lines_of(expected, (28 + Int(extra_columns) % 80, 140))
+    expect has_whole(lines, expected.words.filter(word => word.bytes.any(byte => byte.is_digit())))
+  }
+}
+
+test "nor does a line of output, however its text ends" {
+  ending = each(Scrap.all).text
+  number = -(10.pow(each(0..19)))
+  var screen = open("func main\n push {number}\n print \"the answer {ending}\"\nend")
+  _ = screen.press("e\t\t\t\t")
+  expect has_whole(screen.selected_lines(), ["{number}"])
+}
+
 test "a click selects a line of code" {
   var screen = open(average)
   _ = screen.press("")
