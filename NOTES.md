@@ -25,6 +25,7 @@
 12. A name in a condition means what I declared, if I declared it, and a word with `$` always means
     the debugger's own.
 13. Once I've selected another value, no Enter, `F` or `f` that I pressed before moves me.
+14. No pane breaks a number or an index without a mark.
 
 ## Other rules
 - The machine has 256 cells, a stack of 1,024 values, 256 call frames and paper for 10,000 lines of
@@ -60,7 +61,9 @@
   A long `u` says that it's under way. The mouse doesn't pause it.
 - A key pauses a run within about a quarter of a second, whatever conditions are set.
 - The key that pauses a move does nothing else, even if it's `q` or Ctrl-C.
-- A row that's too wide for its pane wraps, and each break in a number is marked with `…`. The two
-  lines below the panes don't wrap, and end in `…` if they don't fit.
+- A row that's too wide for its pane wraps. An index that doesn't fit after its name goes whole on
+  the next line. A number or an index that's wider than the pane has each break marked with `…`, and
+  so does the line number in a frame's heading. Digits in a name or a quoted text are just text.
+- The two lines below the panes don't wrap, and end in `…` if they don't fit.
 - A program with a mistake isn't opened. One mistake is printed with its line, and the
   exit code is 1. A local can't have a cell's name, and a label belongs to its function.

@@ -11,7 +11,10 @@ pub table Pane | title: Str | when_empty: Str {
 }
 
 pub data Row {
-  label: Text,
+  // The row's name, or its text.
+  name: Text,
+  // What follows the name and has to be read whole, such as an index.
+  suffix: Text = "",
   number: Int? = none,
   // Where the row's value is, if it has one.
   location: Location? = none,
@@ -20,6 +23,8 @@ pub data Row {
   // It belongs to a function that's waiting for a call to return.
   is_suspended: Bool = false,
 }
+
+pub fn Row.label(self) -> Text { "{@name}{@suffix}" }
 
 // What a row stands for. The first frame's heading and an unset local stand for nothing.
 pub spec type Subject = value(Value, Location) | frame(depth: Int) | said(line: Int) | nothing
@@ -122,14 +127,20 @@ pub fn row(pane: Pane, index: Size, program: Program, machine: Machine) -> Row {
   match pane {
     :stack => {
       position = machine.stack.size - 1 - index
-      label = if index == 0 { "top" } else { "[{index}]" }
       Row {
-        ..value_row(label, machine.stack[position], :stack(position)),
+        ..value_row(if index == 0 { "top" } else { "" }, machine.stack[position], :stack(position)),
+        suffix: if index == 0 { "" } else { "[{index}]" },
         is_suspended: position < machine.frame().floor,
       }
     }
     :frames => frames_row(index, program, machine)
-    :memory => value_row(program.cells[index].name, machine.cells[index], :cell(index))
+    :memory => {
+      (name, rest) = program.cells[index].name.cut('[')
+      Row {
+        ..value_row(name, machine.cells[index], :cell(index)),
+        suffix: if rest is some(bracketed) { "[{bracketed}" } else { "" },
+      }
+    }
     :output => {
       line = machine.output[index]
       (:print(text) | :say(text)) =
@@ -137,7 +148,7 @@ pub fn row(pane: Pane, index: Size, program: Program, machine: Machine) -> Row {
       if line.value is some(value) {
         value_row(text, value, :line(index))
       } else {
-        Row { label: text, origin: :made(line.printed) }
+        Row { name: text, origin: :made(line.printed) }
       }
     }
   }
@@ -175,8 +186,8 @@ proof fn finds_local(frames: [Frame], count: Int, depth: Int, slot: Int, index: 
   }
 }
 
-fn value_row(label: Str, value: Value, location: Location) -> Row {
-  Row { label, number: value.number, location, origin: value.origin }
+fn value_row(name: Str, value: Value, location: Location) -> Row {
+  Row { name, number: value.number, location, origin: value.origin }
 }
 
 fn frames_row(index: Size, program: Program, machine: Machine) -> Row {
@@ -206,17 +217,18 @@ fn frames_row(index: Size, program: Program, machine: Machine) -> Row {
 inline fn frame_row(index: Int, program: Program, frame: Frame, depth: Size) -> Row {
   function = program.functions[frame.function]
   if index == 0 {
-    call = frame.call else return Row { label: function.name }
+    call = frame.call else return Row { name: function.name }
     return Row {
-      label: "{function.name} ← line {program.line_number(call.address)}",
+      name: function.name,
+      suffix: " ← line {program.line_number(call.address)}",
       origin: :made(call),
     }
   }
 
-  label = "  {function.locals[index - 1]}"
+  name = "  {function.locals[index - 1]}"
   if frame.locals[index - 1] is some(value) {
-    value_row(label, value, :local(depth, index - 1))
+    value_row(name, value, :local(depth, index - 1))
   } else {
-    Row { label: "{label} (unset)" }
+    Row { name, suffix: " (unset)" }
   }
 }

@@ -8,6 +8,7 @@ import ./condition
 import ./help
 import ./panes { Pane, Row }
 import ./program { Program }
+import ./row_layout { watch_mark }
 import ./wording
 
 const muted = Style { dim: true }
@@ -135,9 +136,10 @@ fn value_pane(edit app: App, pane: Pane) {
 fn value_list(edit app: App, pane: Pane, columns: Size) {
   count = panes.row_count(pane, app.now())
   if count == 0 { ui.label(pane.when_empty, style: muted) }
+  room = max(columns - 1, 0)  // The list keeps one for its scroll bar.
   selected = ui.list(pane.name, count, app.selected[Int(pane)], index => {
     is_watched = pane is :memory and app.stops.watched_cells.has(index)
-    value_row(pane, app.row(pane, index), is_watched, columns - 1)  // A scroll bar may take one.
+    value_row(pane, app.row(pane, index), is_watched, room)
   })
 
   // Giving this pane the focus selects another value too, even if its row stays the same.
@@ -146,36 +148,17 @@ fn value_list(edit app: App, pane: Pane, columns: Size) {
   if selected != app.selected[Int(pane)] or is_chosen_instead { app.select(pane, selected) }
 }
 
-// A row that's wider than `room` wraps, with its number below its label.
-fn value_row(pane: Pane, row: Row, is_watched: Bool, room: Int) {
-  number = if row.number is some(shown) { "{shown}" } else { "" }
-  if pane is :output and number.size <= room {
-    return ui.text(if row.label.is_empty() { number } else { "{row.label} {number}" })
-  }
-
-  mark = if is_watched { "● " } else { "" }
-  is_one_line = tui.display_width("{mark}{row.label} {number}") <= room
+fn value_row(pane: Pane, row: Row, is_watched: Bool, columns: Size) {
   ui.column(style: Style { dim: row.is_suspended }, () => {
-    if not row.label.is_empty() {
-      ui.row(() => {
-        ui.label(mark, style: Style { color: :red })
-        ui.text(row.label, width: :fill)
-        if is_one_line { ui.label(number) }
-      })
+    for line in row_layout.lines(pane, row, is_watched, columns) {
+      if is_watched and line.strip_prefix(watch_mark) is some(rest) {
+        mark = tui.Run { text: watch_mark, style: Style { color: :red } }
+        ui.styled_text([mark, tui.Run { text: rest }], wraps: false)
+      } else {
+        ui.label(line)
+      }
     }
-
-    if not is_one_line { number_lines(number, room) }
   })
-}
-
-// Each break is marked on both sides, since the rest of the number may be scrolled out of sight.
-fn number_lines(number: Str, room: Int) {
-  digits = if number.size <= room { max(room, 1) } else { max(room - 2, 1) }
-  for start in 0..number.size by digits {
-    end = min(start + digits, number.size)
-    (before, after) = (if start > 0 { "…" } else { "" }, if end < number.size { "…" } else { "" })
-    ui.label("{before}{number[start..end]}{after}", align: :right)
-  }
 }
 
 // While it isn't moving, this depends only on the moment, and not on how the user came to it.

@@ -700,7 +700,7 @@ fn Screen.select(edit self, pane: Pane, row: Size) {
 // The step and the label of the row that has the focus, as in "13 a[1]".
 fn Screen.position(self) -> Text {
   pane = Pane.from_name(@session.focused_name() else "") else return "{@app.now().steps}"
-  "{@app.now().steps} {(@app.selected_row(pane)?.label else "").trim()}"
+  "{@app.now().steps} {(@app.selected_row(pane)?.label() else "").trim()}"
 }
 
 // Presses the key once for each position that it should come to, and returns the last screen.

@@ -78,7 +78,7 @@ fn branch(is_taken: Bool, target: Size, program: Program, machine: Machine) -> T
 }
 
 pub fn subject(row: Row) -> Text {
-  if row.number is some(number) { "{number}" } else { "“{row.label}”" }
+  if row.number is some(number) { "{number}" } else { "“{row.label()}”" }
 }
 
 pub fn origin(row: Row, program: Program) -> Text? {
