@@ -567,6 +567,38 @@ test "an index is broken only if it's wider than its pane, and then the break is
   expect screen.selected_lines().last_items(4) == ["[1…", "…20…", "…]", "31"]
 }
 
+const four_words = "word word word word"
+
+test "a line of output that's taller than its pane is cut, and its number isn't" {
+  text = "word ".repeat(32) + "is"
+  var screen = open("func main\n push 777\n print \"{text}\"\nend")
+  before = screen.press("e\t\t\t\t")
+  expect screen.selected_lines() == List.filled(7, "{four_words}") + ["word word word… 777"]
+  screen.session.resize((200, 50))
+  expect screen.selected_lines().join(" ") == "{text} 777"
+  screen.session.resize((80, 24))
+  expect screen.press("") == before
+}
+
+test "a text that just fills its pane isn't cut, and one more word is" {
+  (more, last) = each(("", four_words), (" ", four_words), (" is", "word word word wor…"))
+  var screen = open("func main\n say \"{"word ".repeat(31)}word{more}\"\nend")
+  _ = screen.press("e\t\t\t\t")
+  expect screen.selected_lines() == List.filled(7, "{four_words}") + ["{last}"]
+}
+
+test "a name that's taller than its pane is cut, and its index and its number aren't" {
+  name = "n".repeat(140)
+  var screen = open("array {name}[2] = 1 -9223372036854775807\nfunc main\nend")
+  _ = screen.press("w" + down)
+  expect screen.selected_lines()
+    == List.filled(5, "n".repeat(15)) + ["nnnnnnnnnnn…[1]", "-922337203685…", "…4775807"]
+
+  screen = open_lines("func main, push 777, call f, end, func f {name}, halt, end")
+  _ = screen.press("e\t\t" + down)
+  expect screen.selected_lines().last_items(2) == ["{"n".repeat(18)}…", "777"]
+}
+
 // The line breaker keeps some of these with whatever follows them, such as a number.
 table Scrap | text: Str {
   word      | "word"
