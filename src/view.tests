@@ -496,19 +496,23 @@ test "a part of a number never looks like all of it" {
   expect shows(screen.press(""), "│ 243290200817…") and shows(screen.press(""), " …6640000┃")
 }
 
-// All the text in a pane, with no spaces or marks of a break, so that it doesn't matter where a row
-// wraps.
-fn pane_text(screen: Str, pane: Pane) -> Text {
+fn pane_lines(screen: Str, pane: Pane) -> List<Text> {
   lines = screen.lines()
   top = lines.find_where(line => line.contains("╭ {pane.title}")) else panic("it's drawn")
-  var text = ""
+  var inside = List<Text>()
   for line in lines[top + 1..] {
     if line.contains("╰") { break }
     panes_across = line.replace("┃", "│").split_text("││").map(part => "{part}")
-    text.add(panes_across[1 + Int(pane) % 2])
+    inside.push(panes_across[1 + Int(pane) % 2])
   }
 
-  text.replace(" ", "").replace("│", "").replace("……", "")
+  inside
+}
+
+// All the text in a pane, with no spaces or marks of a break, so that it doesn't matter where a row
+// wraps.
+fn pane_text(screen: Str, pane: Pane) -> Text {
+  pane_lines(screen, pane).join("").replace(" ", "").replace("│", "").replace("……", "")
 }
 
 test "no name or number is cut short, in any pane" (
@@ -676,6 +680,49 @@ test "nor does a line of output, however its text ends" {
   var screen = open("func main\n push {number}\n print \"the answer {ending}\"\nend")
   _ = screen.press("e\t\t\t\t")
   expect has_whole(screen.selected_lines(), ["{number}"])
+}
+
+// The lines without their blanks, or the marks of a number's breaks.
+fn squeezed(lines: [Text]) -> Text { lines.join("\n").replace("…\n…", "").words().list().join("") }
+
+// Compares each row with how it looks on a screen that's as wide, and tall enough for any of them.
+fn check_fit(shape: Shape, name: Str, caption: Str, size: (Int, Int)) {
+  var (screen, rows) = shape.open(name, caption)
+  for expected in rows {
+    whole = screen.lines_of(expected, (size.0, 100))
+    shown = screen.lines_of(expected, size)
+    height = pane_lines(screen.press(""), expected.pane).size
+    (text, words) = (squeezed([expected.name]), expected.words.join(""))
+    expect squeezed(whole).trim_prefix("●") == text + words
+    if whole.size <= height {
+      expect shown == whole
+    } else {
+      start = squeezed(shown).trim_prefix("●").strip_suffix("…{words}")
+      expect start is some(kept) and not kept.is_empty() and text.starts_with(kept)
+      expect shown.size == height
+    }
+  }
+}
+
+test "from 80 by 24 up, a row is whole if it fits, and otherwise only its name or text is cut" (
+  shape: Shape,
+  extra_columns: u8,
+  extra_rows: u8,
+) {
+  set_time_limit(120s)
+  name = "n".repeat(1 + Int(shape.letters))
+  caption = shape.caption.first_items(12).map(scrap => scrap.text).join("") + "word"
+  size = (80 + Int(extra_columns) % 24, 24 + Int(extra_rows) % 8)
+  check_fit(shape, name, caption.repeat(1 + Int(shape.letters) / 24), size)
+}
+
+// Drawn lengths are seldom those at which a row stops fitting.
+test "that holds for names and texts that only just fit, or only just don't" {
+  set_time_limit(120s)
+  name =
+    "n".repeat(each(73, 74, 86, 87, 101, 102, 112, 113, 131, 132, 142, 143, 148, 149, 152, 153))
+  (number, is_watched) = each((777, false), (-(10.pow(16)), true), (Int.min_value(), false))
+  check_fit(Shape { letters: 0, caption: [], number, index: 1, is_watched }, name, name, (80, 24))
 }
 
 test "a click selects a line of code" {
