@@ -25,7 +25,8 @@
 12. A name in a condition means what I declared, if I declared it, and a word with `$` always means
     the debugger's own.
 13. Once I've selected another value, no Enter, `F` or `f` that I pressed before moves me.
-14. No pane breaks a number or an index without a mark.
+14. No pane breaks a number or an index without a mark. From 80 by 24 up, the selected row shows its
+    whole number.
 
 ## Other rules
 - The machine has 256 cells, a stack of 1,024 values, 256 call frames and paper for 10,000 lines of
@@ -64,6 +65,7 @@
 - A row that's too wide for its pane wraps. An index that doesn't fit after its name goes whole on
   the next line. A number or an index that's wider than the pane has each break marked with `…`, and
   so does the line number in a frame's heading. Digits in a name or a quoted text are just text.
+- A row in Frames that's cut to fit its pane keeps its `← line 5` or its `(unset)`.
 - The two lines below the panes don't wrap, and end in `…` if they don't fit.
 - A program with a mistake isn't opened. One mistake is printed with its line, and the
   exit code is 1. A local can't have a cell's name, and a label belongs to its function.

@@ -46,6 +46,12 @@ it. Any other use of `$` is refused. Where a cell, an array or a local of that f
 `not`, the word always means that, and is no longer an operator: write `x == 0` for `not x`. The
 names of functions and labels change nothing.
 
+## Long rows
+A row that's too wide for its pane wraps. One that's then taller than its pane doesn't scroll, and
+is shortened to fit: its text or name is cut and ends in `…`, and its index and its number are shown
+whole. That holds in Frames, Memory and Output, on any screen of at least 80 by 24. A row that fits
+is never cut, so a larger screen shows more of it.
+
 ## Running over a call
 With the arrow on a `call`, `n` runs until that very call has returned, or the program finishes or
 faults. If the latest step was a return, `N` runs back to the `call` that opened it, with its

@@ -1,5 +1,5 @@
-// Breaks a pane's row into lines. Its name wraps as any text does, but a number or an index is
-// never broken without a mark.
+// Breaks a pane's row into lines. Its name wraps as any text does, and is cut if the row would be
+// taller than its pane. A number or an index is never cut, or broken without a mark.
 import extra/tui { Run, display_width }
 import ./panes { Pane, Row }
 
@@ -7,48 +7,60 @@ pub const watch_mark = "● "
 
 // A number is at the right, below the name unless they share one line. In the output, it follows
 // the text, as it was printed.
-pub fn lines(pane: Pane, row: Row, is_watched: Bool, columns: Size) -> List<Text> {
+pub fn lines(pane: Pane, row: Row, is_watched: Bool, columns: Size, height: Size) -> List<Text> {
   number = if row.number is some(shown) { "{shown}" } else { "" }
-  (mark, indent) = if is_watched { (watch_mark, "  ") } else { ("", "") }
-  label = "{mark}{row.label()}"
-  if pane is not :output and display_width(label) + 1 + number.size <= columns {
-    return [label + number.pad_start(columns - display_width(label))]
+  mark = if is_watched { watch_mark } else { "" }
+  if pane is not :output {
+    label = "{mark}{row.label()}"
+    room = columns - display_width(label)
+    if number.size < room { return [label + number.pad_start(room)] }
   }
 
-  is_inline = pane is :output and number.size <= columns
-  tail = if is_inline { " {number}" } else { "{row.suffix}" }
+  is_inline = pane is :output and 0 < number.size <= columns
+  label = Label { mark, name: row.name, tail: if is_inline { " {number}" } else { row.suffix } }
+  below = pieces(if is_inline { "" } else { number }, columns)
+  laid = label.lines(columns, height - below.size).map(line => without_blank_end(line))
+    + below.map(piece => piece.pad_start(columns))
+  if laid.is_empty() { [""] } else { laid }
+}
+
+// The `tail` is the words that follow the name, which are kept however much of that is cut.
+type Label { mark: Str, name: Str, tail: Text }
+
+// It's taller than `height` only if that has no room for the tail and one line of the name.
+fn Label.lines(self, columns: Size, height: Int) -> List<Text> {
+  width = max(columns - display_width(@mark), 1)
+  name_lines = first_lines(@name, width, height)
+  whole = @around(name_lines, columns)
+  if whole.size <= height or @name.is_empty() { return whole }
+
+  // The tail shares the name's last line if that leaves room for the `…`.
+  (tail_height, last_width) = if display_width(@tail) < width {
+    (0, width - display_width(@tail))
+  } else {
+    (@around([], columns).size, width)
+  }
+
+  var kept = copy name_lines.first_items(max(height - tail_height - 1, 0))
+  kept.push(tui.truncate(@name[kept.sum(line => line.size)..], last_width))
+  @around(kept, columns)
+}
+
+// Puts the mark before these lines of the name, and the tail after them. Each of its words goes at
+// the end of the last line if it fits there, and otherwise begins another.
+fn Label.around(self, name_lines: [Text], columns: Size) -> List<Text> {
+  indent = " ".repeat(display_width(@mark))
   var laid = List<Text>()
-  for line in wrapped(row.name, columns - indent.size) {
-    laid.push("{if laid.is_empty() { mark } else { indent }}{line}")
+  for at, line in name_lines {
+    laid.push("{if at == 0 { @mark } else { indent[..] }}{line}")
   }
 
-  add_words(edit laid, tail, indent, columns)
-  if not is_inline {
-    laid.append(pieces(number, columns).map(piece => piece.pad_start(columns)))
-  }
-
-  if laid.is_empty() { [""] } else { laid.map(line => without_blank_end(line)) }
-}
-
-fn wrapped(text: Str, columns: Int) -> List<Text> {
-  tui.wrap([Run { text }], max(columns, 1)).map(runs => runs.map(run => run.text).join(""))
-}
-
-// Wrapping lets blanks pass the edge, and a line that did so would be drawn as if it were cut.
-fn without_blank_end(line: Str) -> Text {
-  var runs = [Run { text: line }]
-  tui.trim_row_end(edit runs)
-  runs[0].text
-}
-
-// Each word goes at the end of the last line if it fits there, and otherwise begins another.
-fn add_words(edit laid: List<Text>, words: Str, indent: Str, columns: Size) {
-  var gap = if words.starts_with(" ") { " " } else { "" }
-  for word in words.words() {
+  var gap = if @tail.starts_with(" ") { " " } else { "" }
+  for word in @tail.words() {
     joined = "{tui.without_line_break(laid.last() else "")}{gap}{word}"
-    if not laid.is_empty() and fits(joined, columns) {
+    if not laid.is_empty() and display_width(joined) <= columns {
       laid[laid.size - 1] = joined
-    } else if fits("{indent}{word}", columns) {
+    } else if indent.size + display_width(word) <= columns {
       laid.push("{indent}{word}")
     } else if word.bytes.any(byte => byte.is_digit()) {
       laid.append(pieces(word, columns))
@@ -58,9 +70,30 @@ fn add_words(edit laid: List<Text>, words: Str, indent: Str, columns: Size) {
 
     gap = " "
   }
+
+  laid
 }
 
-fn fits(line: Str, columns: Size) -> Bool { display_width(line) <= columns }
+// Wraps all of the text, or enough to overfill `height`, so that a huge one is quick to draw.
+fn first_lines(text: Str, columns: Size, height: Int) -> List<Text> {
+  var bytes = 256
+  loop {
+    found = wrapped(text.first_bytes(bytes), columns)
+    if bytes >= text.size or found.size > height + 2 { return found }
+    bytes *= 2
+  }
+}
+
+fn wrapped(text: Str, columns: Size) -> List<Text> {
+  tui.wrap([Run { text }], max(columns, 1)).map(runs => runs.map(run => run.text).join(""))
+}
+
+// Wrapping lets blanks pass the edge, and a line that did so would be drawn as if it were cut.
+fn without_blank_end(line: Str) -> Text {
+  var runs = [Run { text: line }]
+  tui.trim_row_end(edit runs)
+  runs[0].text
+}
 
 // Each break is marked on both sides, since the rest of the number may be scrolled out of sight.
 fn pieces(number: Str, columns: Size) -> List<Text> {

@@ -123,7 +123,7 @@ fn value_pane(edit app: App, pane: Pane) {
     width: :weighted(if pane is :frames | :output { 11 } else { 9 }),
     height: :fill,
     () => {
-      ui.with_size((columns, _) => value_list(edit app, pane, columns))
+      ui.with_size((columns, rows) => value_list(edit app, pane, columns, rows))
 
       if ui.is_pressed(:enter) { jump_to_origin(edit app, pane) }
       if ui.is_pressed(:char('F')) { follow_back(edit app, pane) }
@@ -133,13 +133,13 @@ fn value_pane(edit app: App, pane: Pane) {
   )
 }
 
-fn value_list(edit app: App, pane: Pane, columns: Size) {
+fn value_list(edit app: App, pane: Pane, columns: Size, rows: Size) {
   count = panes.row_count(pane, app.now())
   if count == 0 { ui.label(pane.when_empty, style: muted) }
   room = max(columns - 1, 0)  // The list keeps one for its scroll bar.
   selected = ui.list(pane.name, count, app.selected[Int(pane)], index => {
     is_watched = pane is :memory and app.stops.watched_cells.has(index)
-    value_row(pane, app.row(pane, index), is_watched, room)
+    value_row(pane, app.row(pane, index), is_watched, room, rows)
   })
 
   // Giving this pane the focus selects another value too, even if its row stays the same.
@@ -148,9 +148,9 @@ fn value_list(edit app: App, pane: Pane, columns: Size) {
   if selected != app.selected[Int(pane)] or is_chosen_instead { app.select(pane, selected) }
 }
 
-fn value_row(pane: Pane, row: Row, is_watched: Bool, columns: Size) {
+fn value_row(pane: Pane, row: Row, is_watched: Bool, columns: Size, rows: Size) {
   ui.column(style: Style { dim: row.is_suspended }, () => {
-    for line in row_layout.lines(pane, row, is_watched, columns) {
+    for line in row_layout.lines(pane, row, is_watched, columns, rows) {
       if is_watched and line.strip_prefix(watch_mark) is some(rest) {
         mark = tui.Run { text: watch_mark, style: Style { color: :red } }
         ui.styled_text([mark, tui.Run { text: rest }], wraps: false)
