@@ -725,6 +725,41 @@ test "that holds for names and texts that only just fit, or only just don't" {
   check_fit(Shape { letters: 0, caption: [], number, index: 1, is_watched }, name, name, (80, 24))
 }
 
+type Nudge = up | down | page_down | tab | step | back | watch | click(u8) | resize(u8, u8)
+type Nudges = List<Nudge> where it.size <= 25
+
+test "however I move among tall rows, the selected one shows its whole number" (nudges: Nudges) {
+  set_time_limit(120s)
+  (long, big) = ("n".repeat(200), "-9223372036854775807")
+  var screen = open_lines("""
+    cell c = 1, array {long}[2] = 2 {big}, cell {"m".repeat(80)} = 3
+    func main, again: push 4, print "{long}", push {big}, dup, dup, print "{"word ".repeat(25)}"
+    store c, push 5, call f, jump again, end
+    func f p{long} q, load q, store c, end
+    """)
+  _ = screen.press(right.repeat(21) + "\t\t\t")
+  for nudge in nudges {
+    _ = screen.press(match nudge {
+      :up => up
+      :down => down
+      :page_down => "\x1b[6~"
+      :tab => "\t"
+      :step => right
+      :back => left
+      :watch => "w"
+      :click(spot) => click(45 + 20 * (Int(spot) % 2), 3 + Int(spot) / 2 % 18)
+      :resize(columns, rows) => {
+        screen.session.resize((80 + Int(columns) % 30, 24 + Int(rows) % 10))
+        ""
+      }
+    })
+
+    pane = Pane.from_name(screen.session.focused_name() else "") else continue
+    number = screen.app.selected_row(pane)?.number else continue
+    expect squeezed(screen.selected_lines()).ends_with("{number}")
+  }
+}
+
 test "a click selects a line of code" {
   var screen = open(average)
   _ = screen.press("")
