@@ -50,6 +50,13 @@ fn main() {
     ("u", "has finished"),
   ])
 
+  // A text and a name of a megabyte each are cut to fit their panes.
+  (text, name) = ("word ".repeat(200_000), "n".repeat(1_000_000))
+  debug("array {name}[2] = 1 42\nfunc main\npush 777\nprint \"{text}\"\nend", [
+    ("e", "word word word… 777"),
+    ("w\x1b[B", "nnn…[1]"),
+  ])
+
   // With the most locals too, each checkpoint is slow to copy, so that one counts less far.
   spare = List.filled_by(255, slot => "v{slot}").join(" ")
   with_locals =
