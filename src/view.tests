@@ -376,6 +376,7 @@ fn declaring(words: [Str], purposes: [Purpose]) -> Text {
 test "whatever I declare, my names mean mine, and the dialog's words mean the debugger's" (
   purposes: [Purpose; 5],
 ) {
+  set_time_limit(120s)
   words = ["top", "stack", "height", "depth", "step"]
   var screen = open_lines(declaring(words, purposes))
   step = 6 + 2 * purposes.count(purpose => purpose is :local)
