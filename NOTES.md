@@ -1,9 +1,9 @@
 # Notes
 
 ## Open questions
-- Should `n` and `N` stop at a breakpoint or a watch inside the call? Their ticket says that they
-  run until the call's return or its start, and doesn't mention stops. Rule 2 says that a run never
-  passes one, so they stop there, as `r` and `R` do. To pass stops, they'd need an exception to it.
+- Should `F` and `f` write `$stack[1]` where the program has its own `stack`? They say "7 is about
+  to be moved from stack[1] to the top" of the machine's stack in any program, since `$` was only
+  asked for in conditions.
 
 ## Rules that must always hold
 1. When I go back to a step, every cell, stack value, frame and line of output is exactly what it
@@ -44,7 +44,8 @@
 - A watch stops before the change, with the arrow on the `store`, so that it's the same moment in
   both directions.
 - A run never stops at the moment that it starts from, so `r`, `R`, `n` or `N` at a stop moves on.
-- An `n` or `N` that ends at a stop forgets its call, as a paused one does.
+- `n` and `N` stop at a breakpoint or a watch inside the call, and then forget the call, as they do
+  when they're paused.
 - An `N` that arrives at step 0 doesn't say that it's the start. As with `←`, the next one does.
 - A condition that has no answer, such as one that reads an unset local, stops the run and says why.
   If it reads past the machine's stack, and the program has taken `stack`, the reason says `$stack`.

@@ -195,12 +195,13 @@ The proofs end at the methods in src/app.stet, and leave these out. REVIEWS.md h
 were found in them.
 
 - **Reading a program or a condition.** That the file is read and every correct program is accepted.
-  That each instruction, declaration and condition means what its text says, and that line numbers
-  are right.
+  That each instruction, declaration and condition means what its text says, including whose name a
+  word in a condition is, and that line numbers are right.
 - **Keys and the mouse.** Which key does what, and that a long move goes on until a key pauses it.
-  Which pane has the focus, and noticing what the mouse selects. That a breakpoint or a watch goes
-  on the line or cell that you selected.
-- **The screen.** All that's drawn or put into words, including the name beside each number.
+  Which pane has the focus, and noticing what the mouse selects, which gives up a long jump. That a
+  breakpoint or a watch goes on the line or cell that you selected.
+- **The screen.** All that's drawn or put into words, including the name beside each number, and
+  where a row is broken or cut.
 - **Other crashes.** Drawing, reading a condition, and setting a breakpoint or a watch aren't proved
   to be free of them. Their indexes are checked at run time.
 - **Bytes and seconds.** The proofs count values and steps, not memory or time.
