@@ -1,5 +1,4 @@
 // What the screen shows, and what each key does.
-import arrays
 import extra/term_ui as ui
 import extra/tui { Color, Style }
 import ./app { App }
@@ -246,11 +245,11 @@ fn condition_dialog(edit app: App) {
 // It offers only what means the debugger's own word or operator at this instruction.
 fn condition_help(program: Program, address: Size) -> Text {
   function = program.code[address].function
-  [top, stack, height, depth, step] = arrays.map(
-    ["top", "stack", "height", "depth", "step"],
-    word => condition.spelling(word, program, function),
-  )
-
+  top = condition.spelling("top", program, function)
+  stack = condition.spelling("stack", program, function)
+  height = condition.spelling("height", program, function)
+  depth = condition.spelling("depth", program, function)
+  step = condition.spelling("step", program, function)
   logic = if condition.has_negation(program, function) { "and or not" } else { "and or" }
   """
     For example: i == 3 and scores[i] > {top}
