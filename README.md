@@ -191,8 +191,7 @@ These hold for every program that the assembler accepts. The next section says w
   that memory doesn't run out.
 
 ## What's only tested
-The proofs end at the methods in src/app.stet, and leave these out. REVIEWS.md has the bugs that
-were found in them.
+The proofs end at the methods in src/app.stet, and leave these out.
 
 - **Reading a program or a condition.** That the file is read and every correct program is accepted.
   That each instruction, declaration and condition means what its text says, including whose name a
