@@ -1,6 +1,7 @@
 import ./assembler { assemble }
 import ./samples { Piece }
 import ./tagged { Spot, Tagged }
+import /test/programs { one_per_line }
 
 // Sets a breakpoint on the line that the cursor is on, as `c` does.
 fn App.break_if(edit self, text: Str) {
@@ -166,7 +167,7 @@ test "n and N go where they would on a recording, from every step, however they'
 }
 
 test "n and N keep to their own call at every depth of the deepest recursion" {
-  source = samples.prints_on_return.replace("push 2", "push 254").replace(",", "\n")
+  source = one_per_line(samples.prints_on_return.replace("push 2", "push 254"))
   var app = App.new("deep", assemble(source))
   app.step_forward()
   for depth in 1..=255 {

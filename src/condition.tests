@@ -1,11 +1,12 @@
 import ./assembler { assemble }
 import ./samples { film }
+import /test/programs { one_per_line }
 
 const source = "cell c = 7, array a[2] = 5 6, func main, push 30, push 4, call f, end, func f p, local q, push 20, halt, end"
 
 // Works a condition out at the `halt`, or says what's wrong with it.
 fn answer(text: Str) -> Text {
-  built = assemble(source.replace(",", "\n")) catch _ { panic("the source is valid") }
+  built = assemble(one_per_line(source)) catch _ { panic("the source is valid") }
   var work: Size = 0
   "{evaluate(parse(text, built, 1).expression.value, film(built, 4)[4], edit work)}" catch trouble {
     trouble.message

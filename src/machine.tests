@@ -1,5 +1,6 @@
 import ./assembler { assemble }
-import ./samples { average, factorial }
+import ./samples { factorial }
+import /test/programs { average, one_per_line }
 
 // Runs a program until it halts, and checks that the halt changed nothing.
 fn run(source: Str) -> (Machine, Halt) {
@@ -16,7 +17,7 @@ fn run(source: Str) -> (Machine, Halt) {
 
 // Commas separate the lines.
 fn run_main(lines: Str) -> (Machine, Halt) {
-  run("cell c = 7, array a[2] = 5 6, func main, local x, {lines}, end".replace(",", "\n"))
+  run(one_per_line("cell c = 7, array a[2] = 5 6, func main, local x, {lines}, end"))
 }
 
 fn stack_after(lines: Str) -> List<Int> {

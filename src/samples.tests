@@ -1,20 +1,12 @@
-// Programs for the tests, and a plain recording of a run to compare the debugger with.
+// Programs for the tests, and a plain recording of a run to compare the debugger with. The programs
+// that the scripts run too are in test/programs.stet.
 import ./assembler { assemble }
 import ./machine { Machine }
 import ./program { Operator, Program }
+import /test/programs { one_per_line }
 
-pub const average: Str = embed "../examples/average.stack"
 pub const factorial: Str = embed "../examples/factorial.stack"
 pub const endless = "cell n\nfunc main\nagain: load n\n push 1\n add\n store n\n jump again\nend"
-
-// Prints 0 to 8,999, and finishes at step 6,090,001 with 1000000 on its stack.
-pub const prints_and_counts = """
-  cell n, func main
-  again: load n, print, load n, push 1, add, dup, store n, push 9000, lt, jnz again
-    push 0
-  count: push 1, add, dup, push 1000000, lt, jnz count
-  end
-  """
 
 // It should exchange two cells and end with 5. It ends with 3, at step 14.
 pub const bad_exchange = """
@@ -76,7 +68,7 @@ pub fn generated(pieces: [Piece]) -> Program {
   var text = "array a[3] = 1 2 3, cell c = 1, func main, local x, push 5, store x, again:"
   for at, piece in pieces.first_items(12) { text.add(", {piece_text(at, piece)}") }
   text.add(", jump again, end, func down x, load x, dup, jz out, push 1, sub, call down, out: end")
-  assemble(text.replace(",", "\n")) catch e { panic("{e.message}") }
+  assemble(one_per_line(text)) catch e { panic("{e.message}") }
 }
 
 // Returns every state of the machine from the start, until it halts or has taken `steps`.

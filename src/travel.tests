@@ -1,5 +1,6 @@
 import ./assembler { assemble }
 import ./samples { Piece, film, generated }
+import /test/programs { one_per_line }
 
 // Every location that holds a value.
 fn locations(machine: Machine) -> List<Location> {
@@ -46,7 +47,7 @@ test "each instruction touches just the values that it should, though they're al
     func one x, load x, dup, dup, {line}, on: end
     func two x y, end
     """
-  built = assemble(text.replace(",", "\n"))
+  built = assemble(one_per_line(text))
   machine = film(built, 7)[7]
   expect locations(machine).filter_map(at => fate(built, machine, at).map(what => (at, what)))
     == expected

@@ -1,9 +1,10 @@
 // A Session runs the view with no terminal.
 import ./assembler { assemble }
 import ./machine { Machine, Value }
-import ./samples { average, factorial }
+import ./samples { factorial }
 import ./tagged { Spot, Tagged }
 import ./timeline { Budget }
+import /test/programs { average, one_per_line, prints_and_counts, seven_among_waits, wait_function }
 
 const up = "\x1b[A"
 const down = "\x1b[B"
@@ -163,7 +164,7 @@ fn long_after() -> Screen {
     push 42, store answer
     spin: jump spin, end
     """
-  var screen = open(lines.replace(",", "\n"))
+  var screen = open_lines(lines)
   _ = screen.press("wr")
   for _ in 1..25 { _ = screen.wait() }
   expect shows(screen.press(" "), "step 5,000,000 of")
@@ -189,7 +190,7 @@ test "a jump far back arrives if it's left to, and u returns from it" {
 
 test "u passes every stop, and leaves them set" {
   set_time_limit(120s)
-  var screen = open(samples.prints_and_counts.replace(",", "\n"))
+  var screen = open_lines(prints_and_counts)
   _ = screen.finish("bwwe")
   screen.focus(:stack)
   expect shows(screen.finish("\r"), "step 6,089,996 of")
@@ -204,7 +205,7 @@ test "u passes every stop, and leaves them set" {
 
 test "u returns to a moment that's far behind" {
   set_time_limit(120s)
-  var screen = open(samples.prints_and_counts.replace(",", "\n"))
+  var screen = open_lines(prints_and_counts)
   expect shows(screen.press(right.repeat(5) + "\t\r"), "step 4 of")
   expect shows(screen.finish("e"), "The program has finished.")
   text = screen.finish("u")
@@ -798,14 +799,12 @@ test "each fault is put in the program's own terms" {
     ("l: push 1, jump l", "the stack is full, with 1,024 values."),
     ("l: say \"hi\", jump l", "the output is full, with 10,000 lines."),
   )
-  var screen = open("array a[2], func main, {lines}, end".replace(",", "\n"))
+  var screen = open_lines("array a[2], func main, {lines}, end")
   expect shows(screen.press("r"), expected)
 }
 
 // The program has commas between its lines.
-fn open_lines(lines: Str, budget: Budget = 200_000) -> Screen {
-  open(lines.replace(",", "\n"), budget)
-}
+fn open_lines(lines: Str, budget: Budget = 200_000) -> Screen { open(one_per_line(lines), budget) }
 
 fn Screen.select(edit self, pane: Pane, row: Size) {
   @focus(pane)
@@ -1043,9 +1042,7 @@ test "a long F or f goes on after a click that selects no other value" {
 }
 
 test "a long Enter is given up by a click on another pane's value, but not on its own" {
-  wait = "func wait, push 160, again:, push 1, sub, dup, jnz again, pop, end"
-  calls = "call wait, push 7, call wait, call wait, call wait, call wait"
-  var screen = open_lines("cell c = 5, func main, {calls}, end, {wait}", 100)
+  var screen = open_lines(seven_among_waits(160), 100)
   _ = screen.arrive("e", [3221])
   expect shows(screen.press("\t\r"), "Going back")
   expect shows(screen.visit(click(45, 13), ["3221 c"]), "5 was declared on line 1.")
@@ -1058,11 +1055,10 @@ test "a long Enter is given up by a click on another pane's value, but not on it
 
 // From the first row of this pane that has a value, Enter, F and f each take several slices.
 fn amid_waits(pane: Pane, has_output: Bool = true) -> Screen {
-  wait = "func wait, push 20, again:, push 1, sub, dup, jnz again, pop, end"
   output = if has_output { "print" } else { "pop" }
   fill = "push 1, store x, push 2, store c, push 3, {output}, push 4, push 5"
   main = "func main, local x, call wait, {fill}, call wait, call wait, end"
-  var screen = open_lines("cell c, cell d, {main}, {wait}", 40)
+  var screen = open_lines("cell c, cell d, {main}, {wait_function(20)}", 40)
   screen.step_to(176)
   screen.select(pane, if pane is :frames { 1 } else { 0 })
   screen

@@ -1,5 +1,6 @@
 // Runs over a call of 30,000,000 steps in the built program, and pauses one that would take days.
 import ./driver { Debugger }
+import ./programs { one_per_line }
 
 fn open_counting_to(limit: Int) -> Debugger {
   lines = """
@@ -9,7 +10,7 @@ fn open_counting_to(limit: Int) -> Debugger {
     end
     func leave, push 9, halt, end
     """
-  Debugger.open(lines.replace(",", "\n"))
+  Debugger.open(one_per_line(lines))
 }
 
 fn check_arrivals() {

@@ -1,19 +1,11 @@
 // Checks that jumps take no more memory as they add up, and that `u` still returns from each.
 import tasks
 import ./driver { Debugger }
-
-// Prints 0 to 8,999, and finishes at step 6,090,001 with 1000000 on its stack.
-const prints_and_counts = """
-  cell n, func main
-  again: load n, print, load n, push 1, add, dup, store n, push 9000, lt, jnz again
-    push 0
-  count: push 1, add, dup, push 1000000, lt, jnz count
-  end
-  """
+import ./programs { one_per_line, prints_and_counts }
 
 // Jumps from the end this many times, and then returns from every jump.
 fn peak_memory(jumps: Int) -> Int {
-  var debugger = Debugger.open(prints_and_counts.replace(",", "\n"))
+  var debugger = Debugger.open(one_per_line(prints_and_counts))
   debugger.press("\t", "step 0 of")
   for _ in 0..jumps {
     debugger.press("e", "has finished")

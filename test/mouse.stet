@@ -1,18 +1,12 @@
 // Gives up a long Enter with a click in the built program, and then lets the same Enter arrive.
 import ./driver { Debugger }
-
-const waits = """
-  cell c = 5
-  func main, call wait, push 7, call wait, call wait, call wait, call wait, end
-  func wait, push 16000000
-  again: push 1, sub, dup, jnz again, pop, end
-  """
+import ./programs { one_per_line, seven_among_waits }
 
 // Columns and rows count from 1.
 fn click(column: Int, row: Int) -> Text { "\x1b[<0;{column};{row}M\x1b[<0;{column};{row}m" }
 
 fn main() {
-  var debugger = Debugger.open(waits.replace(",", "\n"))
+  var debugger = Debugger.open(one_per_line(seven_among_waits(16_000_000)))
   debugger.press("e", "has finished")
 
   // Each click is sent with its Enter, so that it comes while the jump is under way.

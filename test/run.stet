@@ -1,7 +1,6 @@
 // Takes the built program through short sessions, from the smallest machine to the fullest.
 import ./driver { Debugger }
-
-const average: Str = embed "../examples/average.stack"
+import ./programs { average, one_per_line }
 
 // Fills the memory, the output, the stack and the frames, and then counts to 3,000,000.
 const fullest = """
@@ -44,7 +43,7 @@ fn main() {
     ("R", "step 0 of"),
   ])
 
-  debug(long_ago.replace(",", "\n"), [
+  debug(one_per_line(long_ago), [
     ("r", "has finished"),
     ("w\r", "step 800,000 of"),
     ("u", "has finished"),
@@ -62,7 +61,7 @@ fn main() {
   with_locals =
     fullest.replace("dive left", "dive left, local {spare}").replace("3000000", "200000")
   for source in [fullest, with_locals[..]] {
-    debug(source.replace(",", "\n"), [
+    debug(one_per_line(source), [
       ("r", "the stack is full"),
       ("\t\t\t\t\r", "step 99,990 of"),
       ("u", "the stack is full"),
