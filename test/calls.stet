@@ -23,17 +23,13 @@ fn check_arrivals() {
   for step in ["30,000,005", "30,000,004", "1"] { debugger.press("N", "step {step} of") }
 
   // Even one byte for each step of the call would be more than this.
-  if debugger.quit() is some(peak) and peak > 28 << 20 { panic("it took {peak >> 20} MB") }
+  debugger.quit_within(megabytes: 28)
 }
 
 fn check_pause() {
   var debugger = open_counting_to(5_000_000_000_000)
   debugger.press("nn", "Running forward. Any key pauses.")
-  debugger.watch_for(1s)
-  pressed = Clock.monotonic()
-  debugger.press(" ", "Paused.")
-  delay = Clock.monotonic() - pressed
-  if delay > 250ms { panic("n took {delay} to pause") }
+  debugger.pause_after(1s, "n")
   debugger.wait_for("│count ← line 3")
 
   next = (debugger.step() + 1).with_commas()

@@ -11,11 +11,7 @@ fn break_if(edit debugger: Debugger, condition: Str) {
 
 fn run_and_pause(edit debugger: Debugger, key: Str) {
   debugger.press(key, "Any key pauses.")
-  debugger.watch_for(1s)
-  pressed = Clock.monotonic()
-  debugger.press(" ", "Paused.")
-  delay = Clock.monotonic() - pressed
-  if delay > 250ms { panic("{key} took {delay} to pause") }
+  debugger.pause_after(1s, key)
 }
 
 fn check_pauses() {

@@ -62,6 +62,16 @@ pub fn Debugger.press(edit self, keys: Str, text: Str) {
   @wait_for(text)
 }
 
+// Lets the move that `key` has started go on for this long, and then checks that a key pauses it
+// within a quarter of a second.
+pub fn Debugger.pause_after(edit self, time: Duration, key: Str) {
+  @watch_for(time)
+  pressed = Clock.monotonic()
+  @press(" ", "Paused.")
+  delay = Clock.monotonic() - pressed
+  if delay > 250ms { panic("{key} took {delay} to pause") }
+}
+
 // Returns the most bytes of memory that it took, if that's more than this script has.
 pub fn Debugger.quit(take self) -> Int? {
   terminal = Exec.stream(@child, :input) else panic("it has no terminal")
@@ -73,4 +83,9 @@ pub fn Debugger.quit(take self) -> Int? {
   :ok(_, _, peak) = Exec.resource_usage(@child) else panic("it hasn't ended")
   if not exec.wait_for_end(@child) is :exited(0) { panic("it didn't end cleanly") }
   peak
+}
+
+// Quits, and checks that it never took more than this much memory.
+pub fn Debugger.quit_within(take self, megabytes: Int) {
+  if @quit() is some(peak) and peak > megabytes << 20 { panic("it took {peak >> 20} MB") }
 }

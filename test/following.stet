@@ -20,11 +20,7 @@ fn main() {
   debugger.press("u", "step 30,000,003 of")
 
   debugger.press("f", "Following the value forward. Any key pauses.")
-  debugger.watch_for(2s)
-  pressed = Clock.monotonic()
-  debugger.press(" ", "Paused.")
-  delay = Clock.monotonic() - pressed
-  if delay > 250ms { panic("f took {delay} to pause") }
+  debugger.pause_after(2s, "f")
   debugger.wait_for("step 30,000,003 of 30,000,003 seen")
 
   // Only in the memory pane does `w` watch a cell at once.
@@ -32,5 +28,5 @@ fn main() {
   debugger.press("u", "step 2 of")
 
   // Even one byte for each step that was searched would be more than this.
-  if debugger.quit() is some(peak) and peak > 28 << 20 { panic("it took {peak >> 20} MB") }
+  debugger.quit_within(megabytes: 28)
 }
