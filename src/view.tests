@@ -4,16 +4,10 @@ import ./machine { Machine, Value }
 import ./samples { factorial }
 import ./tagged { Spot, Tagged }
 import ./timeline { Budget }
+import /test/input {
+  click, code, down, end, escape, every_pane, home, left, page_down, right, up, wheel_down,
+}
 import /test/programs { average, one_per_line, prints_and_counts, seven_among_waits, wait_function }
-
-const up = "\x1b[A"
-const down = "\x1b[B"
-const right = "\x1b[C"
-const left = "\x1b[D"
-const home = "\x1b[H"
-
-// Columns and rows count from 1.
-fn click(column: Int, row: Int) -> Text { "\x1b[<0;{column};{row}M\x1b[<0;{column};{row}m" }
 
 type Screen { app: App, session: ui.Session }
 
@@ -232,7 +226,7 @@ test "a long u can be paused by any key, and then it hasn't happened" {
 
 test "a jump far back is given up if the mouse selects another value" {
   var screen = long_after()
-  expect shows(screen.press("\r" + click(45, 14)), "50000 was made on line")
+  expect shows(screen.press("\r" + click(:memory, 1)), "50000 was made on line")
   expect shows(screen.wait(), "step 5,000,000 of") and screen.app.move is none
 }
 
@@ -258,7 +252,7 @@ test "a condition that's refused stays to be corrected, and Esc sets nothing" {
   var screen = open(average)
   expect shows(screen.press("cq > 1\r"), "there's no `q` in main") and not screen.session.has_quit()
   expect not shows(screen.press("\x7f"), "there's no")
-  expect not shows(screen.press("\x1b"), "Stop at line") and screen.app.stops.breakpoints.is_empty()
+  expect not shows(screen.press(escape), "Stop at line") and screen.app.stops.breakpoints.is_empty()
 }
 
 test "a condition with no answer stops the run, and says why" {
@@ -383,7 +377,7 @@ test "whatever I declare, my names mean mine, and the dialog's words mean the de
   step = 6 + 2 * purposes.count(purpose => purpose is :local)
   numbers = [50, 70, 3, 2, step]
   dialog = screen.open_dialog(3).cut_text("cells,").1 else panic("it lists the values")
-  _ = screen.press("\x1b")
+  _ = screen.press(escape)
 
   var terms = List<Text>()
   for at, word in words {
@@ -431,7 +425,7 @@ test "the help fits, and closes" {
   expect shows(text, "n run forward over a call") and shows(text, "N run backward over a call")
   expect shows(text, "q quit") and shows(text, "Esc closes this.")
   expect shows(text, "Enter go to what made the value") and not text.contains("…")
-  expect not shows(screen.press("\x1b"), "Esc closes") and not screen.session.has_quit()
+  expect not shows(screen.press(escape), "Esc closes") and not screen.session.has_quit()
 }
 
 test "a line that's too long for the code pane is shown whole below it" {
@@ -465,8 +459,8 @@ test "no keys on any size of screen cause a panic" (
     "c",
     "x",
     "?",
-    "\x1b",
-    "\x1b[F",
+    escape,
+    end,
   ]
   size = (Int(columns) % 100, Int(rows) % 30)
   var screen = Screen {
@@ -744,12 +738,13 @@ test "however I move among tall rows, the selected one shows its whole number" (
     _ = screen.press(match nudge {
       :up => up
       :down => down
-      :page_down => "\x1b[6~"
+      :page_down => page_down
       :tab => "\t"
       :step => right
       :back => left
       :watch => "w"
-      :click(spot) => click(45 + 20 * (Int(spot) % 2), 3 + Int(spot) / 2 % 18)
+      // The later lines are past the end of these panes, and in the two below them.
+      :click(spot) => click(if spot % 2 == 0 { :stack } else { :frames }, Int(spot) / 2 % 18)
       :resize(columns, rows) => {
         screen.session.resize((80 + Int(columns) % 30, 24 + Int(rows) % 10))
         ""
@@ -765,13 +760,13 @@ test "however I move among tall rows, the selected one shows its whole number" (
 test "a click selects a line of code" {
   var screen = open(average)
   _ = screen.press("")
-  expect shows(screen.press(click(10, 12) + "b"), "●10 load total")
+  expect shows(screen.press(click(code, 9) + "b"), "●10 load total")
 }
 
 test "a value that's clicked is described, in place of the reply to the last key" {
   var screen = open(average)
   expect shows(screen.press("r\t\r"), "This instruction makes 62.")
-  expect shows(screen.press(click(45, 4)), "311 was made on line 26")
+  expect shows(screen.press(click(:stack, 1)), "311 was made on line 26")
 }
 
 fn Screen.selection(self) -> (Text?, Size, [Size; 4]) {
@@ -782,8 +777,9 @@ test "whatever the mouse selects, the screen is as if keys had selected it" {
   var screen = open(average)
   _ = screen.press(each("r\t\r", "r\r", "rww", "ru"))
   before = screen.selection()
-  (column, row) = (each(10, 45, 65), each(3, 4, 9, 13, 14))
-  text = screen.press(each(click(column, row), "\x1b[<65;{column};{row}M"))  // or the wheel
+  pane = each(every_pane)
+  line = if pane == code { each(0, 1, 6, 10, 11) } else { each(0, 1, 6) }
+  text = screen.press(each(click(pane, line), wheel_down(pane, line)))
 
   // `x` does nothing of its own.
   expect screen.selection() == before or screen.press("x") == text
@@ -1027,8 +1023,9 @@ test "a long F or f is given up if the mouse selects another value, in any pane"
   expect shows(screen.press(each("F", "f")), "Any key pauses.")
 
   // The top of the stack is already that pane's selected row, so only the focus moves.
-  (row, position) = each((14, "300 d"), (3, "300 top"), (4, "300 [1]"))
-  expect shows(screen.finish(click(45, row)), "Enter goes there.")
+  (mouse, position) =
+    each((click(:memory, 1), "300 d"), (click(:stack, 0), "300 top"), (click(:stack, 1), "300 [1]"))
+  expect shows(screen.finish(mouse), "Enter goes there.")
   expect screen.position() == position
   expect shows(screen.press("u"), "There's no jump to return from.")
 }
@@ -1037,7 +1034,7 @@ test "a long F or f goes on after a click that selects no other value" {
   var screen = far_from_both_moves()
   (key, position) = each(("F", "1 top"), ("f", "597 c"))
   expect shows(screen.press(key), "Any key pauses.")
-  _ = screen.visit(each(click(45, 13), click(10, 4), click(65, 13)), [position])
+  _ = screen.visit(each(click(:memory, 0), click(code, 1), click(:output, 0)), [position])
   _ = screen.visit("u", ["300 c"])
 }
 
@@ -1045,11 +1042,11 @@ test "a long Enter is given up by a click on another pane's value, but not on it
   var screen = open_lines(seven_among_waits(160), 100)
   _ = screen.arrive("e", [3221])
   expect shows(screen.press("\t\r"), "Going back")
-  expect shows(screen.visit(click(45, 13), ["3221 c"]), "5 was declared on line 1.")
+  expect shows(screen.visit(click(:memory, 0), ["3221 c"]), "5 was declared on line 1.")
   expect shows(screen.visit("u", ["3221 c"]), "There's no jump to return from.")
 
-  expect shows(screen.press(click(45, 3) + "\r"), "Going back")
-  expect shows(screen.arrive(click(45, 3), [644]), "This instruction makes 7.")
+  expect shows(screen.press(click(:stack, 0) + "\r"), "Going back")
+  expect shows(screen.arrive(click(:stack, 0), [644]), "This instruction makes 7.")
   _ = screen.visit("u", ["3221 top"])
 }
 
@@ -1072,9 +1069,9 @@ test "wherever the mouse acts, a long Enter, F or f arrives unless another row w
   rows = screen.app.selected
   expect shows(screen.press(key), "Any key pauses.")
 
-  // The code, and the first two lines of each pane.
-  (column, row) = if each(true, false) { (10, 4) } else { (each(45, 65), each(3, 4, 13, 14)) }
-  _ = screen.press(each(click(column, row), "\x1b[<65;{column};{row}M"))  // or the wheel
+  target = each(every_pane)
+  line = if target == code { 1 } else { each(0, 1) }
+  _ = screen.press(each(click(target, line), wheel_down(target, line)))
 
   focused = Pane.from_name(screen.session.focused_name() else "") else pane
   is_elsewhere = focused != pane and screen.app.selected_row(focused) is not none
@@ -1093,7 +1090,7 @@ test "a click keeps its value selected, whichever slice of a jump is due with it
   var screen = amid_waits(:stack)
   _ = screen.press(each("\r", "F", "f"))
   for _ in 0..each(0..7) { _ = screen.wait() }
-  screen.session.send_keys(click(45, 13))
+  screen.session.send_keys(click(:memory, 0))
   screen.session.advance(1ms)
   _ = screen.finish("")
   expect screen.position().ends_with(" c")

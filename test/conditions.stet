@@ -1,5 +1,6 @@
 // Checks that a key pauses a run within a quarter of a second, whatever conditions are set.
 import ./driver { Debugger }
+import ./input { down }
 
 const spin = "func main\nspin:\n  jump spin\nend"
 
@@ -28,7 +29,7 @@ fn check_pauses_with_many() {
     Debugger.open("func main\nspin:\n{"push 1\npop\n".repeat(count / 2)}jump spin\nend")
   for done in 0..count {
     break_if(edit debugger, "-".repeat(994) + "step<0")
-    debugger.press("\x1b[B", "Line {done + 4}:")
+    debugger.press(down, "Line {done + 4}:")
   }
 
   for key in ["e", "r", "R"] { run_and_pause(edit debugger, key) }

@@ -1,5 +1,6 @@
 // Follows a value across 30,000,000 steps in the built program, and pauses an `f` that never ends.
 import ./driver { Debugger }
+import ./input { right }
 import ./programs { one_per_line }
 
 const counts_and_spins = """
@@ -12,7 +13,7 @@ const counts_and_spins = """
 
 fn main() {
   var debugger = Debugger.open(one_per_line(counts_and_spins))
-  debugger.press("\x1b[C\x1b[Cw", "step 2 of")
+  debugger.press("{right}{right}w", "step 2 of")
   debugger.press("f", "7 is about to be copied from c to the top.")
   debugger.wait_for("step 30,000,003 of")
   debugger.press("F", "7 is about to be moved from the top to c.")

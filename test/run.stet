@@ -1,5 +1,6 @@
 // Takes the built program through short sessions, from the smallest machine to the fullest.
 import ./driver { Debugger }
+import ./input { down }
 import ./programs { average, one_per_line }
 
 // Fills the memory, the output, the stack and the frames, and then counts to 3,000,000.
@@ -53,7 +54,7 @@ fn main() {
   (text, name) = ("word ".repeat(200_000), "n".repeat(1_000_000))
   debug("array {name}[2] = 1 42\nfunc main\npush 777\nprint \"{text}\"\nend", [
     ("e", "word word word… 777"),
-    ("w\x1b[B", "nnn…[1]"),
+    ("w{down}", "nnn…[1]"),
   ])
 
   // With the most locals too, each checkpoint is slow to copy, so that one counts less far.
