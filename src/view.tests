@@ -1,45 +1,13 @@
-// A Session runs the view with no terminal.
-import ./assembler { assemble }
 import ./machine { Machine, Value }
 import ./samples { factorial }
 import ./tagged { Spot, Tagged }
-import ./timeline { Budget }
+import ./view_tests/harness {
+  Screen, beside_code, long_after, open, open_lines, pane_lines, pane_text, shows, squeezed,
+}
 import /test/input {
   click, code, down, end, escape, every_pane, home, left, page_down, right, up, wheel_down,
 }
-import /test/programs { average, one_per_line, prints_and_counts, seven_among_waits, wait_function }
-
-type Screen { app: App, session: ui.Session }
-
-fn open(source: Str, budget: Budget = 200_000) -> Screen {
-  Screen { app: App.new("test.stack", assemble(source), budget), session: ui.Session.new((80, 24)) }
-}
-
-// Returns the text on the screen after these keys are typed.
-fn Screen.press(edit self, keys: Str) -> Text {
-  @session.send_keys(keys)
-  @render().text()
-}
-
-fn Screen.render(edit self) -> tui.Frame {
-  @session.render((edit provider) => with ui.View = edit provider { show(edit @app) })
-}
-
-// Lets one more slice of a long move run.
-fn Screen.wait(edit self) -> Text {
-  @session.advance(1ms)
-  @press("")
-}
-
-// Types the keys, and lets the move that they start finish.
-fn Screen.finish(edit self, keys: Str) -> Text {
-  var text = @press(keys)
-  while @app.move is not none { text = @wait() }
-  text
-}
-
-// Spaces are squeezed, so that a test needn't know how wide a pane is.
-fn shows(screen: Str, text: Str) -> Bool { screen.words().list().join(" ").contains(text) }
+import /test/programs { average, prints_and_counts, seven_among_waits, wait_function }
 
 test "the code, stack, frames, memory and output are shown together" {
   var screen = open(factorial)
@@ -64,13 +32,6 @@ test "stepping back shows the same screens in reverse" {
   expect seen.size > 60
   for earlier in reverse seen { expect beside_code(screen.press(left)) == earlier }
   expect shows(screen.press(left), "This is the start of the program.")
-}
-
-// How far the code is scrolled depends on the way that the arrow came.
-fn beside_code(screen: Str) -> Text {
-  screen.lines()
-    .map(line => "{line.cut_text("││").1 else if line.starts_with("│") { "" } else { line }}")
-    .join("\n")
 }
 
 test "a fault is explained, and its operands are still on the stack" {
@@ -147,22 +108,6 @@ test "a program that never ends can be paused, and run back to its start" {
   expect shows(screen.press("R"), "Running backward")
   screen.session.advance(1ms)
   expect shows(screen.press(""), "step 0 of 400,000") and screen.app.move is none
-}
-
-// Runs for 5,000,000 steps, and selects a cell whose number was made at step 400,000. By then
-// there's no checkpoint before that step.
-fn long_after() -> Screen {
-  lines = """
-    cell answer, cell n, func main
-    count: load n, push 1, add, dup, store n, push 50000, lt, jnz count
-    push 42, store answer
-    spin: jump spin, end
-    """
-  var screen = open_lines(lines)
-  _ = screen.press("wr")
-  for _ in 1..25 { _ = screen.wait() }
-  expect shows(screen.press(" "), "step 5,000,000 of")
-  screen
 }
 
 test "a jump far back can be paused, and then it hasn't happened" {
@@ -492,25 +437,6 @@ test "a part of a number never looks like all of it" {
   expect shows(screen.press(""), "│ 243290200817…") and shows(screen.press(""), " …6640000┃")
 }
 
-fn pane_lines(screen: Str, pane: Pane) -> List<Text> {
-  lines = screen.lines()
-  top = lines.find_where(line => line.contains("╭ {pane.title}")) else panic("it's drawn")
-  var inside = List<Text>()
-  for line in lines[top + 1..] {
-    if line.contains("╰") { break }
-    panes_across = line.replace("┃", "│").split_text("││").map(part => "{part}")
-    inside.push(panes_across[1 + Int(pane) % 2])
-  }
-
-  inside
-}
-
-// All the text in a pane, with no spaces or marks of a break, so that it doesn't matter where a row
-// wraps.
-fn pane_text(screen: Str, pane: Pane) -> Text {
-  pane_lines(screen, pane).join("").replace(" ", "").replace("│", "").replace("……", "")
-}
-
 test "no name or number is cut short, in any pane" (
   letters: u8,
   number: Int,
@@ -540,11 +466,6 @@ test "no name or number is cut short, in any pane" (
   expect pane_text(text, :frames) == "{name}←line4{name}{shown}main"
   expect pane_text(text, :memory).starts_with("●a{name}[0]{shown}")
   expect pane_text(text, :output) == "{name}{shown}"
-}
-
-// What can be seen of the selected row in the pane that has the focus, without blanks at the ends.
-fn Screen.selected_lines(edit self) -> List<Text> {
-  ui.highlighted_text(@render()).lines().map(line => "{line.trim()}")
 }
 
 const temperatures =
@@ -678,9 +599,6 @@ test "nor does a line of output, however its text ends" {
   expect has_whole(screen.selected_lines(), ["{number}"])
 }
 
-// The lines without their blanks, or the marks of a number's breaks.
-fn squeezed(lines: [Text]) -> Text { lines.join("\n").replace("…\n…", "").words().list().join("") }
-
 // Compares each row with how it looks on a screen that's as wide, and tall enough for any of them.
 fn check_fit(shape: Shape, name: Str, caption: Str, size: (Int, Int)) {
   var (screen, rows) = shape.open(name, caption)
@@ -769,10 +687,6 @@ test "a value that's clicked is described, in place of the reply to the last key
   expect shows(screen.press(click(:stack, 1)), "311 was made on line 26")
 }
 
-fn Screen.selection(self) -> (Text?, Size, [Size; 4]) {
-  (@session.focused_name(), @app.cursor, @app.selected)
-}
-
 test "whatever the mouse selects, the screen is as if keys had selected it" {
   var screen = open(average)
   _ = screen.press(each("r\t\r", "r\r", "rww", "ru"))
@@ -797,30 +711,6 @@ test "each fault is put in the program's own terms" {
   )
   var screen = open_lines("array a[2], func main, {lines}, end")
   expect shows(screen.press("r"), expected)
-}
-
-// The program has commas between its lines.
-fn open_lines(lines: Str, budget: Budget = 200_000) -> Screen { open(one_per_line(lines), budget) }
-
-fn Screen.select(edit self, pane: Pane, row: Size) {
-  @focus(pane)
-  _ = @press(home + down.repeat(row))
-}
-
-// The step and the label of the row that has the focus, as in "13 a[1]".
-fn Screen.position(self) -> Text {
-  pane = Pane.from_name(@session.focused_name() else "") else return "{@app.now().steps}"
-  "{@app.now().steps} {(@app.selected_row(pane)?.label() else "").trim()}"
-}
-
-// Presses the key once for each position that it should come to, and returns the last screen.
-fn Screen.visit(edit self, key: Str, positions: [Str]) -> Text {
-  for position in positions {
-    _ = @finish(key)
-    expect @position() == position
-  }
-
-  @press("")
 }
 
 test "f stops before a value is overwritten, and staying there isn't a jump" {
@@ -1096,17 +986,6 @@ test "a click keeps its value selected, whichever slice of a jump is due with it
   expect screen.position().ends_with(" c")
 }
 
-// Presses the key once for each step that it should arrive at, and returns the last screen.
-fn Screen.arrive(edit self, key: Str, steps: [Int]) -> Text {
-  for step in steps { expect shows(@finish(key), "step {step.with_commas()} of") }
-  @press("")
-}
-
-fn Screen.step_to(edit self, step: Size) {
-  @app.go_to_start()
-  for _ in 0..step { @app.step_forward() }
-}
-
 test "n and N run over a call, and step anywhere else" {
   var screen = open(average, each(1, 64, 200_000))
   text = screen.arrive("n", [1, 65])
@@ -1282,15 +1161,6 @@ fn made_at(value: Value?) -> Int? {
 
 fn toggle(edit set: Set<Size>, item: Size) {
   if set.has(item) { _ = set.swap_remove(item) } else { set.add(item) }
-}
-
-// `w` always ends with the memory pane in focus, and Tab goes round from there. Pressed twice in
-// that pane, it changes nothing.
-fn Screen.focus(edit self, pane: Pane?) {
-  watched = copy @app.stops.watched_cells
-  _ = @press("w")
-  if @app.stops.watched_cells != watched { _ = @press("w") }
-  _ = @press("\t".repeat(if pane is some(wanted) { (Int(wanted) + 3) % 5 } else { 2 }))
 }
 
 // Does the same thing on the screen and in the model.
