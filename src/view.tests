@@ -47,9 +47,19 @@ test "the cursor moves through the code, and a step brings it back" {
   expect shows(screen.press(up + right), "9▶ call add_up") and screen.app.cursor == 8
 }
 
+test "Tab goes round the code and the four panes, whether or not they're empty" {
+  var screen = open(each(average, "func main\nend"))
+  _ = screen.press(each("", "e"))
+  for name in ["stack", "frames", "memory", "output", "code", "stack"] {
+    _ = screen.press("\t")
+    expect screen.session.focused_name() == name
+  }
+}
+
 test "a wrong answer is traced back through its operands, and u retraces the way" {
   var screen = open(average)
-  expect shows(screen.press(right.repeat(80) + "\t"), "62 was made on line 12, at step 67.")
+  _ = screen.press(right.repeat(80))
+  expect shows(screen.focus(:stack), "62 was made on line 12, at step 67.")
   at_division = screen.press("\r")
   expect shows(at_division, "12▶ div") and shows(at_division, "Next: work out 311 / 5.")
   at_sum = screen.press(down + "\r")
@@ -66,25 +76,27 @@ test "a wrong answer is traced back through its operands, and u retraces the way
 }
 
 test "a frame, a local, a cell and a line of output each lead to what made them" {
-  (keys, expected) = each(
-    ("\t\t", "14▶ call factorial"),
-    ("\t\t" + down, "11▶ add"),
-    ("\t\t\t", "11▶ add"),
-    ("\t\t\t\t", "30▶ mul"),
-    ("\t\t\t\t" + up, "7▶ say"),
+  (pane, keys, expected) = each(
+    (Pane.frames, "", "14▶ call factorial"),
+    (Pane.frames, down, "11▶ add"),
+    (Pane.memory, "", "11▶ add"),
+    (Pane.output, "", "30▶ mul"),
+    (Pane.output, up, "7▶ say"),
   )
   var screen = open(factorial)
-  expect shows(screen.press(right.repeat(30) + keys + "\r"), expected)
+  _ = screen.press(right.repeat(30))
+  _ = screen.focus(pane)
+  expect shows(screen.press(keys + "\r"), expected)
 }
 
 test "Enter stays put where nothing was made" {
   var screen = open(average)
   expect shows(screen.press("\r"), "Select a value first")
-  expect shows(screen.press("\t\r"), "step 0 of")
-  expect shows(
-    screen.press(right.repeat(2) + "\t" + down.repeat(2) + "\r"),
-    "No instruction made that.",
-  )
+  _ = screen.focus(:stack)
+  expect shows(screen.press("\r"), "step 0 of")
+  _ = screen.press(right.repeat(2))
+  screen.select(:frames, 2)
+  expect shows(screen.press("\r"), "No instruction made that.")
   expect screen.app.now().steps == 2
 }
 
@@ -131,7 +143,7 @@ test "u passes every stop, and leaves them set" {
   set_time_limit(120s)
   var screen = open_lines(prints_and_counts)
   _ = screen.finish("bwwe")
-  screen.focus(:stack)
+  _ = screen.focus(:stack)
   expect shows(screen.finish("\r"), "step 6,089,996 of")
   expect shows(screen.finish("su"), "step 6,090,001 of")
   expect screen.app.now().output.size == 9000
@@ -145,7 +157,9 @@ test "u passes every stop, and leaves them set" {
 test "u returns to a moment that's far behind" {
   set_time_limit(120s)
   var screen = open_lines(prints_and_counts)
-  expect shows(screen.press(right.repeat(5) + "\t\r"), "step 4 of")
+  _ = screen.press(right.repeat(5))
+  _ = screen.focus(:stack)
+  expect shows(screen.press("\r"), "step 4 of")
   expect shows(screen.finish("e"), "The program has finished.")
   text = screen.finish("u")
   expect shows(text, "step 5 of") and shows(text, "1 was made on line")
@@ -156,8 +170,10 @@ test "a long u can be paused by any key, and then it hasn't happened" {
   var screen = open("func main\n push 7\n push 0\ncount: push 1\n add\n jump count\nend", 100)
   _ = screen.press("r")
   for _ in 1..5 { _ = screen.wait() }
-  expect shows(screen.press(" \t" + down + down + "\r"), "step 0 of 500")
-  screen.focus(:output)
+  _ = screen.press(" ")
+  screen.select(:stack, 2)
+  expect shows(screen.press("\r"), "step 0 of 500")
+  _ = screen.focus(:output)
   before = screen.press("x")
   expect shows(screen.press("u"), "Returning from the jump. Any key pauses.")
   for _ in 0..each(0, 3) { expect shows(screen.wait(), "step 0 of") }
@@ -341,6 +357,16 @@ test "whatever I declare, my names mean mine, and the dialog's words mean the de
   expect shows(screen.arrive("r", [step]), "Breakpoint.")
 }
 
+test "w goes to Memory from any other pane, and there it sets and clears a watch" {
+  var screen = open(average)
+  _ = screen.press(each("", "e"))
+  _ = screen.focus(each(every_pane.filter(pane => pane != :memory)))
+  for watches in [0, 1, 0] {
+    _ = screen.press("w")
+    expect screen.focused_pane() == :memory and screen.app.stops.watched_cells.size == watches
+  }
+}
+
 test "running back to a watched cell finds the store that changed it" {
   var screen = open(average)
   expect shows(screen.press("ew"), "Select a cell")
@@ -421,7 +447,8 @@ test "a long line of output wraps, so that its number is seen" {
     "func main\n say \"\"\n push 40\n push 2\n add\n print \"a caption that is wider than its pane\"\nend"
   )
   expect shows(screen.press("e"), "│42 │")
-  expect shows(screen.press("\t\t\t\t\r"), "5▶ add")
+  _ = screen.focus(:output)
+  expect shows(screen.press("\r"), "5▶ add")
 }
 
 test "a row that's too wide for its pane still has its name and its number" {
@@ -473,7 +500,8 @@ const temperatures =
 
 test "an index that doesn't fit after its name goes whole on the next line" {
   var screen = open_lines(temperatures)
-  _ = screen.press("ew" + down.repeat(9))
+  _ = screen.press("e")
+  screen.select(:memory, 9)
   expect screen.selected_lines() == ["temperatures[9]", "0"]
   _ = screen.press(down.repeat(111))
   expect screen.selected_lines() == ["temperatures", "[120]", "31"]
@@ -481,7 +509,9 @@ test "an index that doesn't fit after its name goes whole on the next line" {
 
 test "an index is broken only if it's wider than its pane, and then the break is marked" {
   var screen = open_lines(temperatures)
-  _ = screen.press("ew" + down.repeat(120) + each("", "w"))
+  _ = screen.press("e")
+  screen.select(:memory, 120)
+  _ = screen.press(each("", "w"))
   screen.session.resize((36, 40))
   expect screen.selected_lines().last_items(2) == ["[120]", "31"]
   screen.session.resize((32, 40))
@@ -493,7 +523,8 @@ const four_words = "word word word word"
 test "a line of output that's taller than its pane is cut, and its number isn't" {
   text = "word ".repeat(32) + "is"
   var screen = open("func main\n push 777\n print \"{text}\"\nend")
-  before = screen.press("e\t\t\t\t")
+  _ = screen.press("e")
+  before = screen.focus(:output)
   expect screen.selected_lines() == List.filled(7, "{four_words}") + ["word word word… 777"]
   screen.session.resize((200, 50))
   expect screen.selected_lines().join(" ") == "{text} 777"
@@ -504,19 +535,21 @@ test "a line of output that's taller than its pane is cut, and its number isn't"
 test "a text that just fills its pane isn't cut, and one more word is" {
   (more, last) = each(("", four_words), (" ", four_words), (" is", "word word word wor…"))
   var screen = open("func main\n say \"{"word ".repeat(31)}word{more}\"\nend")
-  _ = screen.press("e\t\t\t\t")
+  _ = screen.press("e")
+  _ = screen.focus(:output)
   expect screen.selected_lines() == List.filled(7, "{four_words}") + ["{last}"]
 }
 
 test "a name that's taller than its pane is cut, and its index and its number aren't" {
   name = "n".repeat(140)
   var screen = open("array {name}[2] = 1 -9223372036854775807\nfunc main\nend")
-  _ = screen.press("w" + down)
+  screen.select(:memory, 1)
   expect screen.selected_lines()
     == List.filled(5, "n".repeat(15)) + ["nnnnnnnnnnn…[1]", "-922337203685…", "…4775807"]
 
   screen = open_lines("func main, push 777, call f, end, func f {name}, halt, end")
-  _ = screen.press("e\t\t" + down)
+  _ = screen.press("e")
+  screen.select(:frames, 1)
   expect screen.selected_lines().last_items(2) == ["{"n".repeat(18)}…", "777"]
 }
 
@@ -570,7 +603,7 @@ fn Shape.open(self, name: Str, caption: Str) -> (Screen, List<Expected>) {
 fn Screen.lines_of(edit self, expected: Expected, size: (Int, Int)) -> List<Text> {
   @session.resize(size)
   @app.select(expected.pane, expected.row)
-  while @session.focused_name() != expected.pane.name { _ = @press("\t") }
+  _ = @focus(expected.pane)
   @selected_lines()
 }
 
@@ -595,7 +628,8 @@ test "nor does a line of output, however its text ends" {
   ending = each(Scrap.all).text
   number = -(10.pow(each(0..19)))
   var screen = open("func main\n push {number}\n print \"the answer {ending}\"\nend")
-  _ = screen.press("e\t\t\t\t")
+  _ = screen.press("e")
+  _ = screen.focus(:output)
   expect has_whole(screen.selected_lines(), ["{number}"])
 }
 
@@ -651,7 +685,8 @@ test "however I move among tall rows, the selected one shows its whole number" (
     store c, push 5, call f, jump again, end
     func f p{long} q, load q, store c, end
     """)
-  _ = screen.press(right.repeat(21) + "\t\t\t")
+  _ = screen.press(right.repeat(21))
+  _ = screen.focus(:memory)
   for nudge in nudges {
     _ = screen.press(match nudge {
       :up => up
@@ -669,7 +704,7 @@ test "however I move among tall rows, the selected one shows its whole number" (
       }
     })
 
-    pane = Pane.from_name(screen.session.focused_name() else "") else continue
+    pane = screen.focused_pane() else continue
     number = screen.app.selected_row(pane)?.number else continue
     expect squeezed(screen.selected_lines()).ends_with("{number}")
   }
@@ -683,13 +718,18 @@ test "a click selects a line of code" {
 
 test "a value that's clicked is described, in place of the reply to the last key" {
   var screen = open(average)
-  expect shows(screen.press("r\t\r"), "This instruction makes 62.")
+  _ = screen.press("r")
+  _ = screen.focus(:stack)
+  expect shows(screen.press("\r"), "This instruction makes 62.")
   expect shows(screen.press(click(:stack, 1)), "311 was made on line 26")
 }
 
 test "whatever the mouse selects, the screen is as if keys had selected it" {
   var screen = open(average)
-  _ = screen.press(each("r\t\r", "r\r", "rww", "ru"))
+  (focused, keys) = each((some(Pane.stack), "\r"), (code, "\r"), (code, "ww"), (code, "u"))
+  _ = screen.press("r")
+  _ = screen.focus(focused)
+  _ = screen.press(keys)
   before = screen.selection()
   pane = each(every_pane)
   line = if pane == code { each(0, 1, 6, 10, 11) } else { each(0, 1, 6) }
@@ -735,14 +775,16 @@ test "f follows an argument past every stop, and leaves them set" {
 
 test "f keeps to one seven among many" {
   var screen = open_lines(samples.sevens, each(1, 200_000))
-  _ = screen.press(right + "\t")
+  _ = screen.press(right)
+  _ = screen.focus(:stack)
   expect shows(screen.visit("f", ["2 [1]"]), "7 is about to be moved from stack[1] to the top.")
   expect shows(screen.visit("f", ["5 top", "7 y", "9 y"]), "7 is about to be thrown away")
 }
 
 test "f arrives at the last moment if nothing touches the value, and stays there" {
   var screen = open_lines(samples.sevens, each(1, 200_000))
-  _ = screen.press(right.repeat(12) + "\t")
+  _ = screen.press(right.repeat(12))
+  _ = screen.focus(:stack)
   for _ in 0..2 {
     expect shows(screen.visit("f", ["13 [1]"]), "Nothing more touches 7 before the program faults.")
   }
@@ -753,7 +795,8 @@ test "f arrives at the last moment if nothing touches the value, and stays there
 test "f follows a value into the output, and the first frame's locals never end" {
   (line, position) = each(("print", "3 "), ("store x", "3 x"))
   var screen = open_lines("func main, local x, push 4, {line}, push 4, end")
-  _ = screen.press(right + "\t")
+  _ = screen.press(right)
+  _ = screen.focus(:stack)
   expect shows(screen.visit("f", [position]), "Nothing more touches 4 before the program finishes.")
   expect screen.session.focused_name() == if line == "print" { "output" } else { "frames" }
 }
@@ -778,14 +821,15 @@ test "f has nothing to follow on a frame, a line from say or an unset local" {
 
 test "with the code or an empty pane selected, following does what Enter does" {
   var screen = open("func main\n push 1\nend")
-  _ = screen.press("\t".repeat(each(0, 1, 3, 4)))
+  _ = screen.focus(each(code, some(Pane.stack), some(Pane.memory), some(Pane.output)))
   expect screen.press("\r") == screen.press(each("f", "F"))
   expect shows(screen.press("u"), "There's no jump to return from.")
 }
 
 test "a long f can be paused by any key, and then it hasn't happened" {
   var screen = open_lines("cell c, func main, push 7, store c, spin: jump spin, end", 100)
-  _ = screen.press(right + "\t")
+  _ = screen.press(right)
+  _ = screen.focus(:stack)
   before = screen.press("x")
   expect shows(screen.press("f"), "Following the value forward. Any key pauses.")
   for _ in 0..each(0, 3) { expect shows(screen.wait(), "step 1 of 1 seen") }
@@ -868,7 +912,10 @@ test "F passes every stop, and u undoes jumps of all three kinds, latest first" 
 test "a value that's followed is scrolled into view" {
   var screen =
     open_lines("array a[200], func main, push 150, push 7, store a[], push 150, load a[], end")
-  _ = screen.press(each("e\tF", right.repeat(2) + "\tf"))
+  (keys, follow) = each(("e", "F"), (right + right, "f"))
+  _ = screen.press(keys)
+  _ = screen.focus(:stack)
+  _ = screen.press(follow)
   expect screen.position() == "4 a[150]" and shows(screen.press(""), "│a[150] 7")
 }
 
@@ -931,7 +978,8 @@ test "a long F or f goes on after a click that selects no other value" {
 test "a long Enter is given up by a click on another pane's value, but not on its own" {
   var screen = open_lines(seven_among_waits(160), 100)
   _ = screen.arrive("e", [3221])
-  expect shows(screen.press("\t\r"), "Going back")
+  _ = screen.focus(:stack)
+  expect shows(screen.press("\r"), "Going back")
   expect shows(screen.visit(click(:memory, 0), ["3221 c"]), "5 was declared on line 1.")
   expect shows(screen.visit("u", ["3221 c"]), "There's no jump to return from.")
 
@@ -963,7 +1011,7 @@ test "wherever the mouse acts, a long Enter, F or f arrives unless another row w
   line = if target == code { 1 } else { each(0, 1) }
   _ = screen.press(each(click(target, line), wheel_down(target, line)))
 
-  focused = Pane.from_name(screen.session.focused_name() else "") else pane
+  focused = screen.focused_pane() else pane
   is_elsewhere = focused != pane and screen.app.selected_row(focused) is not none
   if is_elsewhere or screen.app.selected != rows {
     _ = screen.visit("", [screen.position()])
@@ -1029,7 +1077,8 @@ test "n and N go by the arrow, whichever frame is selected" {
 
 test "n and N leave the focus in any pane, even one that they empty" {
   var screen = open(average, each(10, 200_000))
-  _ = screen.press(right + "\t".repeat(each(0..5)))
+  _ = screen.press(right)
+  _ = screen.focus(each(every_pane))
   focused = screen.session.focused_name()
   for (key, step) in [("n", 65), ("N", 1)] {
     _ = screen.arrive(down + key, [step])
@@ -1185,20 +1234,20 @@ fn act(edit screen: Screen, edit model: Model, action: Action) {
     :go_to_end => ("e", last)
     :come_back => ("u", model.trail.pop() else model.step)
     :toggle_breakpoint(lines_down) => {
-      screen.focus(none)
+      _ = screen.focus(code)
       line = Int(lines_down) % screen.app.program().source.size
       _ = screen.press(home + down.repeat(line))
       toggle(edit model.breakpoints, screen.app.program().code.count(each => each.line < line))
       ("b", model.step)
     }
     :toggle_watch(rows_down) => {
-      screen.focus(:memory)
+      _ = screen.focus(:memory)
       _ = screen.press(home + down.repeat(rows_down))
       toggle(edit model.watched, min(rows_down, screen.app.now().cells.size - 1))
       ("w", model.step)
     }
     :enter(pane, rows_down) => {
-      screen.focus(pane)
+      _ = screen.focus(pane)
       _ = screen.press(home + down.repeat(rows_down))
       origin = model.origins(pane).first_items(rows_down + 1).last() else none
       if origin is not none { model.trail.push(model.step) }

@@ -7,7 +7,7 @@ import /src/assembler { assemble }
 import /src/panes { Pane }
 import /src/timeline { Budget }
 import /src/view
-import /test/input { down, home }
+import /test/input { down, every_pane, home }
 import /test/programs { one_per_line }
 
 pub data Screen { app: App, session: ui.Session }
@@ -44,17 +44,22 @@ pub fn Screen.finish(edit self, keys: Str) -> Text {
   text
 }
 
-// `w` always ends with the memory pane in focus, and Tab goes round from there. Pressed twice in
-// that pane, it changes nothing.
-pub fn Screen.focus(edit self, pane: Pane?) {
-  watched = copy @app.stops.watched_cells
-  _ = @press("w")
-  if @app.stops.watched_cells != watched { _ = @press("w") }
-  _ = @press("\t".repeat(if pane is some(wanted) { (Int(wanted) + 3) % 5 } else { 2 }))
+// Presses Tab until this pane, or the code, has the focus, and returns the screen.
+pub fn Screen.focus(edit self, pane: Pane?) -> Text {
+  var text = @press("")
+  for _ in every_pane {
+    if @focused_pane() == pane { return text }
+    text = @press("\t")
+  }
+
+  panic("Tab never comes to that pane")
 }
 
+// It's none if the code has the focus.
+pub fn Screen.focused_pane(self) -> Pane? { Pane.from_name(try @session.focused_name()) }
+
 pub fn Screen.select(edit self, pane: Pane, row: Size) {
-  @focus(pane)
+  _ = @focus(pane)
   _ = @press(home + down.repeat(row))
 }
 
@@ -81,7 +86,7 @@ pub fn Screen.visit(edit self, key: Str, positions: [Str]) -> Text {
 
 // The step and the label of the row that has the focus, as in "13 a[1]".
 pub fn Screen.position(self) -> Text {
-  pane = Pane.from_name(@session.focused_name() else "") else return "{@app.now().steps}"
+  pane = @focused_pane() else return "{@app.now().steps}"
   "{@app.now().steps} {(@app.selected_row(pane)?.label() else "").trim()}"
 }
 
@@ -138,7 +143,8 @@ pub fn long_after() -> Screen {
     spin: jump spin, end
     """
   var screen = open_lines(lines)
-  _ = screen.press("wr")
+  screen.select(:memory, 0)
+  _ = screen.press("r")
   for _ in 1..25 { _ = screen.wait() }
   expect shows(screen.press(" "), "step 5,000,000 of")
   screen
