@@ -76,6 +76,15 @@ test "no breakpoint is set below the last instruction" {
   expect app.stops.breakpoints.is_empty() and app.draft is none
 }
 
+// Its checkpoints are so close, and its slices so short, that even a brief run has many of both.
+fn sliced_app(program: Program, spacing: samples.Small, budget: u8) -> App {
+  App {
+    title: "any",
+    timeline: Timeline.new(program, 5 * spacing + 1),
+    budget: Int(budget) % 20 + 1,
+  }
+}
+
 // Follows the value at `spot` one way, and returns where that ends. It's none if the move stays, or
 // is still under way after enough slices for `steps` steps.
 fn App.follow_from(edit self, spot: Spot, is_back: Bool, steps: Int) -> Spot? {
@@ -107,11 +116,7 @@ test "F and f go where a tag on the value leads, from every row" (
   states = samples.film(built, 120)
   tagged = Tagged(built, states)
   step = min(Int(moment) % 100, states.size - 1)
-  var app = App {
-    title: "any",
-    timeline: Timeline.new(built, 5 * spacing + 1),
-    budget: Int(budget) % 20 + 1,
-  }
+  var app = sliced_app(built, spacing, budget)
 
   for pane in Pane.all {
     for row in 0..panes.row_count(pane, states[step]) {
@@ -145,11 +150,7 @@ test "n and N go where they would on a recording, from every step, however they'
 
   // No generated call takes as many as 40 steps, so each of these ends within the recording.
   states = samples.film(built, 120)
-  var app = App {
-    title: "any",
-    timeline: Timeline.new(built, 5 * spacing + 1),
-    budget: Int(budget) % 20 + 1,
-  }
+  var app = sliced_app(built, spacing, budget)
 
   for step in 0..min(states.size, 80) {
     for direction in [1, -1] {

@@ -3,6 +3,7 @@ import ./samples { factorial }
 import ./tagged { Spot, Tagged }
 import ./view_tests/harness {
   Screen, beside_code, long_after, open, open_lines, pane_lines, pane_text, shows, squeezed,
+  unbroken,
 }
 import /test/input {
   click, code, down, end, escape, every_pane, home, left, page_down, right, up, wheel_down,
@@ -174,12 +175,7 @@ test "a long u can be paused by any key, and then it hasn't happened" {
   screen.select(:stack, 2)
   expect shows(screen.press("\r"), "step 0 of 500")
   _ = screen.focus(:output)
-  before = screen.press("x")
-  expect shows(screen.press("u"), "Returning from the jump. Any key pauses.")
-  for _ in 0..each(0, 3) { expect shows(screen.wait(), "step 0 of") }
-  expect shows(screen.press(each(" ", "u", "q", "\x03")), "Paused.")
-  _ = screen.wait()
-  expect screen.press("x") == before and not screen.session.has_quit()
+  screen.check_paused_jump("u", "Returning from the jump", "step 0 of", slices: 3)
   text = screen.finish("u")
   expect shows(text, "step 500 of") and shows(text, "7 was made on line 2")
   expect shows(screen.press("u"), "There's no jump to return from.")
@@ -609,7 +605,7 @@ fn Screen.lines_of(edit self, expected: Expected, size: (Int, Int)) -> List<Text
 
 // Each word is on one line, or has every break in it marked on both sides.
 fn has_whole(lines: [Text], words: [Text]) -> Bool {
-  text = lines.join("\n").replace("…\n…", "")
+  text = unbroken(lines)
   words.all(word => text.contains(word))
 }
 
@@ -830,12 +826,7 @@ test "a long f can be paused by any key, and then it hasn't happened" {
   var screen = open_lines("cell c, func main, push 7, store c, spin: jump spin, end", 100)
   _ = screen.press(right)
   _ = screen.focus(:stack)
-  before = screen.press("x")
-  expect shows(screen.press("f"), "Following the value forward. Any key pauses.")
-  for _ in 0..each(0, 3) { expect shows(screen.wait(), "step 1 of 1 seen") }
-  expect shows(screen.press(each(" ", "f", "q", "\x03")), "Paused.")
-  _ = screen.wait()
-  expect screen.press("x") == before and not screen.session.has_quit()
+  screen.check_paused_jump("f", "Following the value forward", "step 1 of 1 seen", slices: 3)
   expect shows(screen.press("u"), "There's no jump to return from.")
 }
 
@@ -927,12 +918,7 @@ test "a long F can be paused as it searches or as it goes back, and then it hasn
   )
   _ = screen.finish("e")
   screen.select(:memory, 0)
-  before = screen.press("x")
-  expect shows(screen.press("F"), "Following the value back. Any key pauses.")
-  for _ in 0..each(0, 5) { expect shows(screen.wait(), "step 603 of") }
-  expect shows(screen.press(each(" ", "F", "q", "\x03")), "Paused.")
-  _ = screen.wait()
-  expect screen.press("x") == before and not screen.session.has_quit()
+  screen.check_paused_jump("F", "Following the value back", "step 603 of", slices: 5)
   expect shows(screen.press("u"), "There's no jump to return from.")
 }
 

@@ -84,6 +84,18 @@ pub fn Screen.visit(edit self, key: Str, positions: [Str]) -> Text {
   @press("")
 }
 
+// Starts a long jump with `key`, and pauses it in each way, either at once or after this many more
+// slices. Until then the screen says that it's `doing` that and shows `step`, and afterward it's as
+// it was before.
+pub fn Screen.check_paused_jump(edit self, key: Str, doing: Str, step: Str, slices: Int) {
+  before = @press("x")  // That only clears the reply to the last key.
+  expect shows(@press(key), "{doing}. Any key pauses.")
+  for _ in 0..each(0, slices) { expect shows(@wait(), step) }
+  expect shows(@press(each(" ", key, "q", "\x03")), "Paused.")
+  _ = @wait()
+  expect @press("x") == before and not @session.has_quit()
+}
+
 // The step and the label of the row that has the focus, as in "13 a[1]".
 pub fn Screen.position(self) -> Text {
   pane = @focused_pane() else return "{@app.now().steps}"
@@ -109,6 +121,7 @@ pub fn beside_code(screen: Str) -> Text {
     .join("\n")
 }
 
+// The lines inside a pane, without its border, a scroll bar or blanks at the ends.
 pub fn pane_lines(screen: Str, pane: Pane) -> List<Text> {
   lines = screen.lines()
   top = lines.find_where(line => line.contains("╭ {pane.title}")) else panic("it's drawn")
@@ -116,22 +129,19 @@ pub fn pane_lines(screen: Str, pane: Pane) -> List<Text> {
   for line in lines[top + 1..] {
     if line.contains("╰") { break }
     panes_across = line.replace("┃", "│").split_text("││").map(part => "{part}")
-    inside.push(panes_across[1 + Int(pane) % 2])
+    inside.push(panes_across[1 + Int(pane) % 2].replace("│", "").trim())
   }
 
   inside
 }
 
-// All the text in a pane, with no spaces or marks of a break, so that it doesn't matter where a row
-// wraps.
-pub fn pane_text(screen: Str, pane: Pane) -> Text {
-  pane_lines(screen, pane).join("").replace(" ", "").replace("│", "").replace("……", "")
-}
+// Puts the lines together, and mends each break that's marked on both sides.
+pub fn unbroken(lines: [Text]) -> Text { lines.join("\n").replace("…\n…", "") }
 
-// The lines without their blanks, or the marks of a number's breaks.
-pub fn squeezed(lines: [Text]) -> Text {
-  lines.join("\n").replace("…\n…", "").words().list().join("")
-}
+// The same with no blanks, so that it doesn't matter where a row wraps.
+pub fn squeezed(lines: [Text]) -> Text { unbroken(lines).words().list().join("") }
+
+pub fn pane_text(screen: Str, pane: Pane) -> Text { squeezed(pane_lines(screen, pane)) }
 
 // Runs for 5,000,000 steps, and selects a cell whose number was made at step 400,000. By then
 // there's no checkpoint before that step.
