@@ -165,7 +165,7 @@ test "any condition reads back as it was written" (parts: List<Part>) {
   check_reads_back(parts, ["p", "q", "c", "a"])
 }
 
-test "it does so when the program's names are words of the condition's own" (
+test "a condition reads back as it was written when the program's names are words like `top`" (
   parts: List<Part>,
   picks: [u8; 4],
 ) {

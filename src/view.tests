@@ -460,7 +460,7 @@ test "a part of a number never looks like all of it" {
   expect shows(screen.press(""), "│ 243290200817…") and shows(screen.press(""), " …6640000┃")
 }
 
-test "no name or number is cut short, in any pane" (
+test "a name of up to 30 letters is shown whole in any pane, and so is any number" (
   letters: u8,
   number: Int,
   digits_less: u8,
@@ -620,7 +620,7 @@ test "no pane breaks a number or an index without a mark" (shape: Shape, extra_c
   }
 }
 
-test "nor does a line of output, however its text ends" {
+test "a printed number isn't broken without a mark, however the text before it ends" {
   ending = each(Scrap.all).text
   number = -(10.pow(each(0..19)))
   var screen = open("func main\n push {number}\n print \"the answer {ending}\"\nend")
@@ -661,7 +661,7 @@ test "from 80 by 24 up, a row is whole if it fits, and otherwise only its name o
 }
 
 // Drawn lengths are seldom those at which a row stops fitting.
-test "that holds for names and texts that only just fit, or only just don't" {
+test "a row that only just fits is whole, and one that only just doesn't keeps its number" {
   set_time_limit(120s)
   name =
     "n".repeat(each(73, 74, 86, 87, 101, 102, 112, 113, 131, 132, 142, 143, 148, 149, 152, 153))
