@@ -25,6 +25,15 @@ test "q quits, and the terminal is put back" {
   expect Stdout.out.contains("push 40")
 }
 
+test "after q has closed the help, another q quits with exit code 0" {
+  run_as_written()
+  start = Clock.monotonic()
+  Stdin.after(1s, "?")
+  Stdin.after(2s, "q")
+  Stdin.after(3s, "q")
+  expect main() == 0 and Clock.monotonic() - start >= 3s
+}
+
 test "Ctrl-C isn't a success" {
   run_as_written()
   Stdin.after(1s, "\x03")

@@ -31,6 +31,15 @@ pub const prints_on_return = """
   func down n, load n, jz done, load n, push 1, sub, call down, done:, load n, print, end
   """
 
+// Has most kinds of instruction, and an array that's named `stack`. It finishes at step 16.
+pub const assorted = """
+  array stack[2] = 5 6
+  func main, push 1, push 9, over, swap, store stack[], dup, jz out, jnz on
+  out: jump out
+  on: push 4, push 8, call f, say "hi", end
+  func f x, push 3, pop, jump done, done: end
+  """
+
 pub type Small = Int where 0 <= it <= 2
 
 // Most pieces push what they need, so that a generated program runs for a while before it faults.

@@ -1,9 +1,12 @@
-// The screen as a whole: its panes, the lines below them, the code's cursor and the help. Each
-// other subject has a file in view_tests/, and the helpers that they share are in its
-// harness.tests.
+// The screen as a whole: its panes, the lines below them, the code's cursor and the help. The other
+// subjects each have a file in view_tests/, beside the helpers that they all share.
 import ./samples { factorial }
-import ./view_tests/harness { Screen, beside_code, open, open_lines, shows }
-import /test/input { down, end, escape, left, right, up }
+import ./view_tests/harness {
+  Screen, beside_code, open, open_lines, pane_text, shows, status_line_of,
+}
+import /test/input {
+  code, down, end, escape, home, left, page_down, page_up, right, up, wheel_down, wheel_up,
+}
 import /test/programs { average }
 
 test "the code, stack, frames, memory and output are shown together" {
@@ -14,6 +17,51 @@ test "the code, stack, frames, memory and output are shown together" {
     and shows(text, "Next: load n.")
   expect shows(text, "│empty ││factorial ← line 14 │") and shows(text, "│ n 2 │")
   expect shows(text, "│last 2 ││Factorials │")
+}
+
+// The screen with blanks for all that isn't dim, apart from the panes' borders and titles.
+fn Screen.dim_text(edit self) -> Text {
+  var text = ""
+  for runs in @render().runs() {
+    is_border = runs.any(run => run.text.contains("╭") or run.text.contains("╰"))
+    for run in runs {
+      for char in run.text.chars {
+        text.push_char(if run.style.dim or is_border or char == '│' { char } else { ' ' })
+      }
+    }
+
+    text.add("\n")
+  }
+
+  text
+}
+
+test "the rows of a function that's waiting for a call are dim, and no others" {
+  var screen = open_lines(samples.assorted)
+  (step, stack, dim_stack, frames, dim_frames) =
+    each((12, "top3[1]4", "[1]4", "f←line14x8main", "main"), (15, "top4", "", "main", ""))
+  text = screen.press(right.repeat(step))
+  expect pane_text(text, :stack) == stack and pane_text(text, :frames) == frames
+  dim = screen.dim_text()
+  expect pane_text(dim, :stack) == dim_stack and pane_text(dim, :frames) == dim_frames
+}
+
+test "the status line says what the next step will do" {
+  (step, next) = each(
+    (2, "copy 1."),
+    (3, "swap 9 and 1."),
+    (4, "store 9 in stack[1]."),
+    (5, "copy 1."),
+    (6, "don't jump, as the top is 1."),
+    (7, "jump to line 12, as the top is 1."),
+    (12, "throw 3 away."),
+    (13, "jump to line 21."),
+    (14, "return from f."),
+    (15, "print a line of text."),
+  )
+  var screen = open_lines(samples.assorted)
+  expect status_line_of(screen.press(right.repeat(step))) == "Next: {next}"
+  expect shows(screen.arrive("e", [16]), "The program has finished.")
 }
 
 test "stepping back shows the same screens in reverse" {
@@ -58,6 +106,25 @@ test "the cursor moves through the code, and a step brings it back" {
   expect shows(screen.press(up + right), "9▶ call add_up") and screen.app.cursor == 8
 }
 
+test "the cursor moves by a page, by the wheel and to either end, and the step stays" {
+  var screen = open(average)
+  moves: List<(Text, Int)> = [
+    ("", 8),
+    (page_down, 26),
+    (page_down, 38),
+    (page_up, 20),
+    (home, 1),
+    (wheel_down(code, 1), 4),
+    (wheel_down(code, 1), 7),
+    (wheel_up(code, 1), 4),
+    (end, 38),
+  ]
+  for (keys, line) in moves {
+    text = screen.press(keys)
+    expect shows(text, "Line {line}:") and shows(text, "step 0 of 0")
+  }
+}
+
 test "Tab goes round the code and the four panes, whether or not they're empty" {
   var screen = open(each(average, "func main\nend"))
   _ = screen.press(each("", "e"))
@@ -76,6 +143,17 @@ test "the help fits, and closes" {
   expect shows(text, "q quit") and shows(text, "Esc closes this.")
   expect shows(text, "Enter go to what made the value") and not text.contains("…")
   expect not shows(screen.press(escape), "Esc closes") and not screen.session.has_quit()
+}
+
+test "other keys do nothing under the help, and q or ? closes it without quitting" {
+  var screen = open(average)
+  before = screen.press("")
+  with_help = screen.press("?")
+  expect shows(with_help, "Esc closes this.")
+  for key in ["r", right, "b"] { expect screen.press(key) == with_help }
+  expect screen.press(each("q", "?")) == before and not screen.session.has_quit()
+  _ = screen.press("q")
+  expect screen.session.has_quit()
 }
 
 test "a line that's too long for the code pane is shown whole below it" {

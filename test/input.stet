@@ -7,6 +7,7 @@ pub const right = "\x1b[C"
 pub const left = "\x1b[D"
 pub const home = "\x1b[H"
 pub const end = "\x1b[F"
+pub const page_up = "\x1b[5~"
 pub const page_down = "\x1b[6~"
 pub const escape = "\x1b"
 
@@ -21,6 +22,7 @@ pub fn click(pane: Pane?, line: Size) -> Text {
   "\x1b[<0;{point(pane, line)}M\x1b[<0;{point(pane, line)}m"
 }
 
+pub fn wheel_up(pane: Pane?, line: Size) -> Text { "\x1b[<64;{point(pane, line)}M" }
 pub fn wheel_down(pane: Pane?, line: Size) -> Text { "\x1b[<65;{point(pane, line)}M" }
 
 // The terminal counts its columns and rows from 1.

@@ -28,6 +28,20 @@ test "a condition that's refused stays to be corrected, and Esc sets nothing" {
   expect not shows(screen.press(escape), "Stop at line") and screen.app.stops.breakpoints.is_empty()
 }
 
+test "Esc keeps the condition that was there, and b clears it with its breakpoint" {
+  var screen = open(average)
+  screen.break_if(23, "i == 2")
+  expect shows(screen.press("c"), "│ i == 2 │")
+  expect shows(screen.press(" or 1"), "│ i == 2 or 1 │")
+  text = screen.press(escape)
+  expect shows(text, "◆23 load total") and shows(text, "Line 23 stops if i == 2")
+  expect not shows(text, "or 1")
+  expect shows(screen.press("b"), "│ 23 load total")
+  plain = screen.press("b")
+  expect shows(plain, "●23 load total") and not shows(plain, "stops if")
+  expect shows(screen.arrive("r", [4]), "Breakpoint.")
+}
+
 test "a condition with no answer stops the run, and says why" {
   var screen = open(average)
   expect shows(

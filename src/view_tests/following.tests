@@ -1,8 +1,9 @@
 // F and f, which follow a value back and forward.
-import ./harness { open, open_lines, shows }
+import ./harness { open, open_lines, shows, status_line_of }
 import /src/panes { Pane }
 import /src/samples
 import /test/input { code, down, right }
+import /test/programs { wait_function }
 
 test "f stops before a value is overwritten, and staying there isn't a jump" {
   var screen = open_lines(samples.bad_exchange, each(1, 200_000))
@@ -108,6 +109,35 @@ test "F tells one seven from another" {
   screen.select(:frames, 2)
   expect shows(screen.visit("F", ["5 top"]), "7 is about to be moved from the top to y.")
   expect shows(screen.visit("F", ["2 [1]", "0 "]), "3▶ push 7")
+}
+
+test "F and f write stack[1] for the machine's stack, though the program has its own" {
+  var screen = open_lines(samples.assorted, each(1, 200_000))
+  screen.step_to(3)
+  screen.select(:stack, 0)
+  expect shows(screen.visit("f", ["4 [1]"]), "1 is about to be used up, which ends it.")
+  expect shows(screen.visit("f", ["4 [1]"]), "The value ends here: 1 is about to be used up.")
+  expect shows(screen.visit("F", ["3 top"]), "1 is about to be moved from the top to stack[1].")
+  expect shows(screen.visit("F", ["2 [1]"]), "1 is about to be copied from stack[1] to the top.")
+}
+
+test "a long F says that it's following a frame's heading back, and arrives where Enter does" {
+  last = "func last, call wait, call wait, call wait, call wait, halt, end"
+  var screen = open_lines("func main, call wait, call last, end, {last}, {wait_function(160)}", 100)
+  _ = screen.arrive("e", [3221])
+  screen.select(:frames, 0)
+  for (key, doing) in [("F", "Following the value back"), ("\r", "Going back")] {
+    var text = screen.press(key)
+    expect screen.app.move is not none
+    while screen.app.move is not none {
+      expect status_line_of(text).ends_with(" {doing}. Any key pauses.")
+      text = screen.wait()
+    }
+
+    expect shows(text, "step 644 of")
+    expect shows(text, "This instruction makes “last ← line 3”. Press u to return.")
+    _ = screen.visit("u", ["3221 last ← line 3"])
+  }
 }
 
 test "F keeps to the local of one call" {

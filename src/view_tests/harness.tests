@@ -114,6 +114,9 @@ pub fn Screen.selected_lines(edit self) -> List<Text> {
 // Spaces are squeezed, so that a test needn't know how wide a pane is.
 pub fn shows(screen: Str, text: Str) -> Bool { screen.words().list().join(" ").contains(text) }
 
+// It's the third from the bottom, above the reply to the last key and the list of keys.
+pub fn status_line_of(screen: Str) -> Text { screen.lines().last_items(3)[0].trim() }
+
 // How far the code is scrolled depends on the way that the arrow came.
 pub fn beside_code(screen: Str) -> Text {
   screen.lines()

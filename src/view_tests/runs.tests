@@ -1,7 +1,7 @@
 // Runs in both directions, and the breakpoints and watches that stop them.
-import ./harness { open, shows }
+import ./harness { open, open_lines, shows, status_line_of }
 import /src/samples
-import /test/input { down, every_pane, left, right }
+import /test/input { down, every_pane, home, left, right }
 import /test/programs { average }
 
 test "a program that never ends can be paused, and run back to its start" {
@@ -52,6 +52,18 @@ test "running back to a watched cell finds the store that changed it" {
   expect shows(text, "Watch: total goes from 247 to 311.") and shows(text, "27▶ store total")
   expect shows(screen.press("Rr"), "Watch: total goes from 247 to 311.")
   expect shows(screen.press("wR"), "step 0 of")
+}
+
+test "a watch is given as the reason before a breakpoint, until it's cleared" {
+  var screen = open_lines(samples.assorted)
+  expect shows(screen.press(home + down.repeat(6) + "b"), "● 7 store stack[]")
+  screen.select(:memory, 1)
+  expect shows(screen.press("w"), "Watching stack[1].")
+  expect status_line_of(screen.arrive("r", [4]))
+    == "Watch: stack[1] goes from 6 to 9. Next: store 9 in stack[1]."
+  text = screen.press("w")
+  expect shows(text, "No longer watching stack[1].")
+  expect status_line_of(text) == "Breakpoint. Next: store 9 in stack[1]."
 }
 
 test "a watch passes a store of the same number, and one that faults" {
