@@ -318,7 +318,7 @@ pub fn App.toggle_watch(edit self) {
   cell = @selected[Int(Pane.memory)]
   @stops.toggle_watch(cell)
   verb = if @stops.watched_cells.has(cell) { "Watching" } else { "No longer watching" }
-  @notice = "{verb} {@program().cells[cell].name}."
+  @notice = "{verb} {@program().cells[cell].full_name()}."
 }
 
 pub fn App.begin_condition(edit self) {

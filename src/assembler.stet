@@ -254,7 +254,8 @@ fn Assembler.declare(edit self, statement: Statement) {
 
   for index in 0..size {
     @program.cells.push(Cell {
-      name: if is_array { "{name}[{index}]" } else { "{name}" },
+      name,
+      index: if is_array { index } else { none },
       initial: numbers.get(index) else 0,
       line: statement.line,
     })

@@ -18,7 +18,7 @@ test "labels and functions can be used above their lines" {
 
 test "memory is laid out in the order that it's declared" {
   built = assemble("cell a=-7\narray b[3] = 1 2\nfunc main\n store c\n load b[]\nend\ncell c")
-  expect built.cells.map(cell => "{cell.name}={cell.initial}").join(" ")
+  expect built.cells.map(cell => "{cell.full_name()}={cell.initial}").join(" ")
     == "a=-7 b[0]=1 b[1]=2 b[2]=0 c=0"
   expect built.code[0].op == :store(:cell(4))
   expect built.code[1].op == :load(:element(Array { name: "b", first_cell: 1, size: 3 }))

@@ -10,11 +10,27 @@ pub table Pane | title: Str | when_empty: Str {
   output       | "Output"   | "nothing yet"
 }
 
+// What follows a row's name, and has to be read whole however much of the name is cut. A note is
+// some words, such as `(unset)`.
+pub type Suffix = absent | index(Size) | note(Text)
+
+// An index touches the name, and a note stands apart from it.
+pub fn Suffix.gap(self) -> Str {
+  if self is :note(_) { " " } else { "" }
+}
+
+pub fn Suffix.text(self) -> Text {
+  match self {
+    :absent => ""
+    :index(index) => "[{index}]"
+    :note(words) => words
+  }
+}
+
 pub data Row {
   // The row's name, or its text.
   name: Text,
-  // What follows the name and has to be read whole, such as an index.
-  suffix: Text = "",
+  suffix: Suffix = :absent,
   number: Int? = none,
   // Where the row's value is, if it has one.
   location: Location? = none,
@@ -24,7 +40,7 @@ pub data Row {
   is_suspended: Bool = false,
 }
 
-pub fn Row.label(self) -> Text { "{@name}{@suffix}" }
+pub fn Row.full_name(self) -> Text { "{@name}{@suffix.gap()}{@suffix.text()}" }
 
 // What a row stands for. The first frame's heading and an unset local stand for nothing.
 pub spec type Subject = value(Value, Location) | frame(depth: Int) | said(line: Int) | nothing
@@ -129,16 +145,16 @@ pub fn row(pane: Pane, index: Size, program: Program, machine: Machine) -> Row {
       position = machine.stack.size - 1 - index
       Row {
         ..value_row(if index == 0 { "top" } else { "" }, machine.stack[position], :stack(position)),
-        suffix: if index == 0 { "" } else { "[{index}]" },
+        suffix: if index == 0 { :absent } else { :index(index) },
         is_suspended: position < machine.frame().floor,
       }
     }
     :frames => frames_row(index, program, machine)
     :memory => {
-      (name, rest) = program.cells[index].name.cut('[')
+      cell = program.cells[index]
       Row {
-        ..value_row(name, machine.cells[index], :cell(index)),
-        suffix: if rest is some(bracketed) { "[{bracketed}" } else { "" },
+        ..value_row(cell.name, machine.cells[index], :cell(index)),
+        suffix: if cell.index is some(in_array) { :index(in_array) } else { :absent },
       }
     }
     :output => {
@@ -220,7 +236,7 @@ inline fn frame_row(index: Int, program: Program, frame: Frame, depth: Size) -> 
     call = frame.call else return Row { name: function.name }
     return Row {
       name: function.name,
-      suffix: " ← line {program.line_number(call.address)}",
+      suffix: :note("← line {program.line_number(call.address)}"),
       origin: :made(call),
     }
   }
@@ -229,6 +245,6 @@ inline fn frame_row(index: Int, program: Program, frame: Frame, depth: Size) -> 
   if frame.locals[index - 1] is some(value) {
     value_row(name, value, :local(depth, index - 1))
   } else {
-    Row { name, suffix: " (unset)" }
+    Row { name, suffix: :note("(unset)") }
   }
 }

@@ -53,8 +53,13 @@ pub data Function {
   parameter_count: Size,
 }
 
-// One cell of memory. An array's cells have names such as `scores[2]`.
-pub data Cell { name: Text, initial: Int, line: Size }
+// One cell of memory. An array's cells all have its name, and each has its own index.
+pub data Cell { name: Text, index: Size?, initial: Int, line: Size }
+
+// Such as `total` or `scores[2]`.
+pub fn Cell.full_name(self) -> Text {
+  if @index is some(index) { "{@name}[{index}]" } else { @name }
+}
 
 pub data Program {
   source: List<Text>,

@@ -1,7 +1,7 @@
 // Breaks a pane's row into lines. Its name wraps as any text does, and is cut if the row would be
 // taller than its pane. A number or an index is never cut, or broken without a mark.
 import extra/tui { Run, display_width }
-import ./panes { Pane, Row }
+import ./panes { Pane, Row, Suffix }
 
 pub const watch_mark = "● "
 
@@ -11,43 +11,44 @@ pub fn lines(pane: Pane, row: Row, is_watched: Bool, columns: Size, height: Size
   number = if row.number is some(shown) { "{shown}" } else { "" }
   mark = if is_watched { watch_mark } else { "" }
   if pane is not :output {
-    label = "{mark}{row.label()}"
-    room = columns - display_width(label)
-    if number.size < room { return [label + number.pad_start(room)] }
+    left = "{mark}{row.full_name()}"
+    room = columns - display_width(left)
+    if number.size < room { return [left + number.pad_start(room)] }
   }
 
   is_inline = pane is :output and 0 < number.size <= columns
-  label = Label { mark, name: row.name, tail: if is_inline { " {number}" } else { row.suffix } }
+  label = Label { mark, name: row.name, suffix: if is_inline { :note(number) } else { row.suffix } }
   below = pieces(if is_inline { "" } else { number }, columns)
   laid = label.lines(columns, height - below.size).map(line => without_blank_end(line))
     + below.map(piece => piece.pad_start(columns))
   if laid.is_empty() { [""] } else { laid }
 }
 
-// The `tail` is the words that follow the name, which are kept however much of that is cut.
-type Label { mark: Str, name: Str, tail: Text }
+// All of a row that's above or before its number. In the output, the number may be its suffix.
+type Label { mark: Str, name: Str, suffix: Suffix }
 
-// It's taller than `height` only if that has no room for the tail and one line of the name.
+// It's taller than `height` only if that has no room for the suffix and one line of the name.
 fn Label.lines(self, columns: Size, height: Int) -> List<Text> {
   width = max(columns - display_width(@mark), 1)
   name_lines = first_lines(@name, width, height)
   whole = @around(name_lines, columns)
   if whole.size <= height or @name.is_empty() { return whole }
 
-  // The tail shares the name's last line if that leaves room for the `…`.
-  (tail_height, last_width) = if display_width(@tail) < width {
-    (0, width - display_width(@tail))
+  // The suffix shares the name's last line if that leaves room for the `…`.
+  suffix_width = @suffix.gap().size + display_width(@suffix.text())
+  (suffix_height, last_width) = if suffix_width < width {
+    (0, width - suffix_width)
   } else {
     (@around([], columns).size, width)
   }
 
-  var kept = copy name_lines.first_items(max(height - tail_height - 1, 0))
+  var kept = copy name_lines.first_items(max(height - suffix_height - 1, 0))
   kept.push(tui.truncate(@name[kept.sum(line => line.size)..], last_width))
   @around(kept, columns)
 }
 
-// Puts the mark before these lines of the name, and the tail after them. Each of its words goes at
-// the end of the last line if it fits there, and otherwise begins another.
+// Puts the mark before these lines of the name, and the suffix after them. Each of its words goes
+// at the end of the last line if it fits there, and otherwise begins another.
 fn Label.around(self, name_lines: [Text], columns: Size) -> List<Text> {
   indent = " ".repeat(display_width(@mark))
   var laid = List<Text>()
@@ -55,8 +56,8 @@ fn Label.around(self, name_lines: [Text], columns: Size) -> List<Text> {
     laid.push("{if at == 0 { @mark } else { indent[..] }}{line}")
   }
 
-  var gap = if @tail.starts_with(" ") { " " } else { "" }
-  for word in @tail.words() {
+  var gap = @suffix.gap()
+  for word in @suffix.text().words() {
     joined = "{tui.without_line_break(laid.last() else "")}{gap}{word}"
     if not laid.is_empty() and display_width(joined) <= columns {
       laid[laid.size - 1] = joined

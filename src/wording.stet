@@ -30,7 +30,7 @@ pub fn stop(reason: Reason, program: Program) -> Text {
     :breakpoint => "Breakpoint."
     :unanswered(trouble) => "The condition has no answer: {trouble.message}."
     :watch(change) =>
-      "Watch: {program.cells[change.cell].name} goes from {change.from} to {change.to}."
+      "Watch: {program.cells[change.cell].full_name()} goes from {change.from} to {change.to}."
   }
 }
 
@@ -67,7 +67,7 @@ fn calculation(operator: Operator, machine: Machine) -> Text {
 fn place_name(place: Place, index_depth: Size, program: Program, machine: Machine) -> Text {
   match place {
     :local(slot) => program.functions[machine.frame().function].locals[slot]
-    :cell(cell) => program.cells[cell].name
+    :cell(cell) => program.cells[cell].full_name()
     :element(array) => "{array.name}[{operand(machine, index_depth)}]"
   }
 }
@@ -78,7 +78,7 @@ fn branch(is_taken: Bool, target: Size, program: Program, machine: Machine) -> T
 }
 
 pub fn subject(row: Row) -> Text {
-  if row.number is some(number) { "{number}" } else { "“{row.label()}”" }
+  if row.number is some(number) { "{number}" } else { "“{row.full_name()}”" }
 }
 
 pub fn origin(row: Row, program: Program) -> Text? {
@@ -137,7 +137,7 @@ fn location_name(location: Location, program: Program, machine: Machine) -> Text
       function = if op is :call(callee) { callee } else { machine.frames[depth].function }
       program.functions[function].locals[slot]
     }
-    :cell(cell) => program.cells[cell].name
+    :cell(cell) => program.cells[cell].full_name()
     :line(_) => "the output"
   }
 }

@@ -96,10 +96,10 @@ pub fn Screen.check_paused_jump(edit self, key: Str, doing: Str, step: Str, slic
   expect @press("x") == before and not @session.has_quit()
 }
 
-// The step and the label of the row that has the focus, as in "13 a[1]".
+// The step and the name of the row that has the focus, as in "13 a[1]".
 pub fn Screen.position(self) -> Text {
   pane = @focused_pane() else return "{@app.now().steps}"
-  "{@app.now().steps} {(@app.selected_row(pane)?.label() else "").trim()}"
+  "{@app.now().steps} {(@app.selected_row(pane)?.full_name() else "").trim()}"
 }
 
 pub fn Screen.selection(self) -> (Text?, Size, [Size; 4]) {
