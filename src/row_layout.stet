@@ -3,32 +3,38 @@
 import extra/tui { Run, display_width }
 import ./panes { Pane, Row, Suffix }
 
-pub const watch_mark = "● "
+// The `mark` is drawn before the text, in a style of its own. Only a row's first line has one.
+pub data Line { mark: Text = "", text: Text }
+
+fn Line.width(self) -> Int { display_width(@mark) + display_width(@text) }
 
 // A number is at the right, below the name unless they share one line. In the output, it follows
 // the text, as it was printed.
-pub fn lines(pane: Pane, row: Row, is_watched: Bool, columns: Size, height: Size) -> List<Text> {
+pub fn lines(pane: Pane, row: Row, mark: Str, columns: Size, height: Size) -> List<Line> {
   number = if row.number is some(shown) { "{shown}" } else { "" }
-  mark = if is_watched { watch_mark } else { "" }
   if pane is not :output {
-    left = "{mark}{row.full_name()}"
-    room = columns - display_width(left)
-    if number.size < room { return [left + number.pad_start(room)] }
+    var line = Line { mark, text: row.full_name() }
+    room = columns - line.width()
+    if number.size < room {
+      line.text.add(number.pad_start(room))
+      return [line]
+    }
   }
 
   is_inline = pane is :output and 0 < number.size <= columns
   label = Label { mark, name: row.name, suffix: if is_inline { :note(number) } else { row.suffix } }
   below = pieces(if is_inline { "" } else { number }, columns)
-  laid = label.lines(columns, height - below.size).map(line => without_blank_end(line))
-    + below.map(piece => piece.pad_start(columns))
-  if laid.is_empty() { [""] } else { laid }
+  var laid = label.lines(columns, height - below.size)
+  for edit line in laid { line.text = without_blank_end(line.text) }
+  for piece in below { laid.push(Line { text: piece.pad_start(columns) }) }
+  if laid.is_empty() { [Line { text: "" }] } else { laid }
 }
 
 // All of a row that's above or before its number. In the output, the number may be its suffix.
 type Label { mark: Str, name: Str, suffix: Suffix }
 
 // It's taller than `height` only if that has no room for the suffix and one line of the name.
-fn Label.lines(self, columns: Size, height: Int) -> List<Text> {
+fn Label.lines(self, columns: Size, height: Int) -> List<Line> {
   width = max(columns - display_width(@mark), 1)
   name_lines = first_lines(@name, width, height)
   whole = @around(name_lines, columns)
@@ -49,24 +55,25 @@ fn Label.lines(self, columns: Size, height: Int) -> List<Text> {
 
 // Puts the mark before these lines of the name, and the suffix after them. Each of its words goes
 // at the end of the last line if it fits there, and otherwise begins another.
-fn Label.around(self, name_lines: [Text], columns: Size) -> List<Text> {
+fn Label.around(self, name_lines: [Text], columns: Size) -> List<Line> {
   indent = " ".repeat(display_width(@mark))
-  var laid = List<Text>()
-  for at, line in name_lines {
-    laid.push("{if at == 0 { @mark } else { indent[..] }}{line}")
+  var laid = List<Line>()
+  for at, text in name_lines {
+    laid.push(if at == 0 { Line { mark: @mark, text } } else { Line { text: "{indent}{text}" } })
   }
 
   var gap = @suffix.gap()
   for word in @suffix.text().words() {
-    joined = "{tui.without_line_break(laid.last() else "")}{gap}{word}"
-    if not laid.is_empty() and display_width(joined) <= columns {
-      laid[laid.size - 1] = joined
+    joined = laid.last()
+      .map(last => Line { ..last, text: "{tui.without_line_break(last.text)}{gap}{word}" })
+    if joined is some(longer) and longer.width() <= columns {
+      laid[laid.size - 1] = longer
     } else if indent.size + display_width(word) <= columns {
-      laid.push("{indent}{word}")
-    } else if word.bytes.any(byte => byte.is_digit()) {
-      laid.append(pieces(word, columns))
+      laid.push(Line { text: "{indent}{word}" })
     } else {
-      laid.append(wrapped(word, columns))
+      has_digit = word.bytes.any(byte => byte.is_digit())
+      parts = if has_digit { pieces(word, columns) } else { wrapped(word, columns) }
+      for text in parts { laid.push(Line { text }) }
     }
 
     gap = " "

@@ -7,10 +7,11 @@ import ./condition
 import ./help
 import ./panes { Pane, Row }
 import ./program { Program }
-import ./row_layout { watch_mark }
+import ./row_layout
 import ./wording
 
 const muted = Style { dim: true }
+const watch_mark = "● "
 
 // This runs again after every key or timer, so change the state only inside a handler.
 pub fn show(edit app: App) {
@@ -148,13 +149,14 @@ fn value_list(edit app: App, pane: Pane, columns: Size, rows: Size) {
 }
 
 fn value_row(pane: Pane, row: Row, is_watched: Bool, columns: Size, rows: Size) {
+  mark = if is_watched { watch_mark } else { "" }
   ui.column(style: Style { dim: row.is_suspended }, () => {
-    for line in row_layout.lines(pane, row, is_watched, columns, rows) {
-      if is_watched and line.strip_prefix(watch_mark) is some(rest) {
-        mark = tui.Run { text: watch_mark, style: Style { color: :red } }
-        ui.styled_text([mark, tui.Run { text: rest }], wraps: false)
+    for line in row_layout.lines(pane, row, mark, columns, rows) {
+      if line.mark.is_empty() {
+        ui.label(line.text)
       } else {
-        ui.label(line)
+        red_mark = tui.Run { text: line.mark, style: Style { color: :red } }
+        ui.styled_text([red_mark, tui.Run { text: line.text }], wraps: false)
       }
     }
   })
