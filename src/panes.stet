@@ -143,17 +143,18 @@ pub fn row(pane: Pane, index: Size, program: Program, machine: Machine) -> Row {
   match pane {
     :stack => {
       position = machine.stack.size - 1 - index
+      name = if index == 0 { "top" } else { "" }
       Row {
-        ..value_row(if index == 0 { "top" } else { "" }, machine.stack[position], :stack(position)),
+        ..row_with_value(name, machine.stack[position], :stack(position)),
         suffix: if index == 0 { :absent } else { :index(index) },
         is_suspended: position < machine.frame().floor,
       }
     }
-    :frames => frames_row(index, program, machine)
+    :frames => row_in_frames(index, program, machine)
     :memory => {
       cell = program.cells[index]
       Row {
-        ..value_row(cell.name, machine.cells[index], :cell(index)),
+        ..row_with_value(cell.name, machine.cells[index], :cell(index)),
         suffix: if cell.index is some(in_array) { :index(in_array) } else { :absent },
       }
     }
@@ -162,7 +163,7 @@ pub fn row(pane: Pane, index: Size, program: Program, machine: Machine) -> Row {
       (:print(text) | :say(text)) =
         program.code[line.printed.address].op else panic("only print and say write lines")
       if line.value is some(value) {
-        value_row(text, value, :line(index))
+        row_with_value(text, value, :line(index))
       } else {
         Row { name: text, origin: :made(line.printed) }
       }
@@ -202,11 +203,11 @@ proof fn finds_local(frames: [Frame], count: Int, depth: Int, slot: Int, index: 
   }
 }
 
-fn value_row(name: Str, value: Value, location: Location) -> Row {
+fn row_with_value(name: Str, value: Value, location: Location) -> Row {
   Row { name, number: value.number, location, origin: value.origin }
 }
 
-fn frames_row(index: Size, program: Program, machine: Machine) -> Row {
+fn row_in_frames(index: Size, program: Program, machine: Machine) -> Row {
   proved require machine.fits(program) and index < row_count(:frames, machine)
   claim never panics
   claim result.stands_for(subject(:frames, index, machine), machine)
@@ -218,7 +219,7 @@ fn frames_row(index: Size, program: Program, machine: Machine) -> Row {
 
     if rest <= frame.locals.size {
       return Row {
-        ..frame_row(rest, program, frame, depth),
+        ..heading_or_local(rest, program, frame, depth),
         is_suspended: depth < machine.frames.size - 1,
       }
     }
@@ -230,7 +231,7 @@ fn frames_row(index: Size, program: Program, machine: Machine) -> Row {
 }
 
 // A frame has a heading, and then a row for each local.
-inline fn frame_row(index: Int, program: Program, frame: Frame, depth: Size) -> Row {
+inline fn heading_or_local(index: Int, program: Program, frame: Frame, depth: Size) -> Row {
   function = program.functions[frame.function]
   if index == 0 {
     call = frame.call else return Row { name: function.name }
@@ -243,7 +244,7 @@ inline fn frame_row(index: Int, program: Program, frame: Frame, depth: Size) -> 
 
   name = "  {function.locals[index - 1]}"
   if frame.locals[index - 1] is some(value) {
-    value_row(name, value, :local(depth, index - 1))
+    row_with_value(name, value, :local(depth, index - 1))
   } else {
     Row { name, suffix: :note("(unset)") }
   }

@@ -82,12 +82,16 @@ fn Label.around(self, name_lines: [Text], columns: Size) -> List<Line> {
   laid
 }
 
+// When only the start of a text is wrapped, its last two lines may not be those of the whole text.
+// The last is unfinished, and where the one before it breaks can depend on what comes next.
+const unsettled_lines = 2
+
 // Wraps all of the text, or enough to overfill `height`, so that a huge one is quick to draw.
 fn first_lines(text: Str, columns: Size, height: Int) -> List<Text> {
   var bytes = 256
   loop {
     found = wrapped(text.first_bytes(bytes), columns)
-    if bytes >= text.size or found.size > height + 2 { return found }
+    if bytes >= text.size or found.size > height + unsettled_lines { return found }
     bytes *= 2
   }
 }

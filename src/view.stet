@@ -139,7 +139,7 @@ fn value_list(edit app: App, pane: Pane, columns: Size, rows: Size) {
   room = max(columns - 1, 0)  // The list keeps one for its scroll bar.
   selected = ui.list(pane.name, count, app.selected[Int(pane)], index => {
     is_watched = pane is :memory and app.stops.watched_cells.has(index)
-    value_row(pane, app.row(pane, index), is_watched, room, rows)
+    draw_row(pane, app.row(pane, index), is_watched, room, rows)
   })
 
   // Giving this pane the focus selects another value too, even if its row stays the same.
@@ -148,7 +148,7 @@ fn value_list(edit app: App, pane: Pane, columns: Size, rows: Size) {
   if selected != app.selected[Int(pane)] or is_chosen_instead { app.select(pane, selected) }
 }
 
-fn value_row(pane: Pane, row: Row, is_watched: Bool, columns: Size, rows: Size) {
+fn draw_row(pane: Pane, row: Row, is_watched: Bool, columns: Size, rows: Size) {
   mark = if is_watched { watch_mark } else { "" }
   ui.column(style: Style { dim: row.is_suspended }, () => {
     for line in row_layout.lines(pane, row, mark, columns, rows) {
