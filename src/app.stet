@@ -1,5 +1,6 @@
-// The state of a debugging session, and what the user can do to it. This module knows nothing
-// about the screen.
+// The state of a debugging session, and what the user can do to it. That includes what the screen
+// has to remember between keys, such as the selected rows, how far the code is scrolled and the
+// reply to the last key. This module draws nothing and reads no keys, and the view keeps the focus.
 import ./condition
 import ./machine { Machine, is_made_between, out_of_time }
 import ./meaning { can_step }
@@ -39,13 +40,13 @@ pub type Move =
   | jump_to_origin(Pane)
   | follow_back(Pane)
   | follow_forward(Pane)
-  | return_from_origin
+  | return_from_jump
 
 // The pane whose selected row the move is tracing. Selecting any other row gives the move up.
 pub fn Move.source(self) -> Pane? {
   match self {
     :jump_to_origin(pane) | :follow_back(pane) | :follow_forward(pane) => pane
-    :run(_) | :step_back | :return_from_origin => none
+    :run(_) | :step_back | :return_from_jump => none
   }
 }
 
@@ -96,7 +97,7 @@ pub type App {
     follow_back,
     jump_to_carry,
     follow_forward,
-    return_from_origin,
+    return_from_jump,
   ] { identical(@trail, old @trail) }
   // No move in time loses a breakpoint or a watch, or brings an old one back.
   claim every method except [toggle_breakpoint, toggle_watch, accept_condition] {
@@ -647,7 +648,7 @@ spec fn App.is_at(self, mark: Bookmark) -> Bool {
 
 // Undoes the latest jump, and returns the pane that it was made from. Returns none if
 // there's no such jump, or it needs another slice.
-pub fn App.return_from_origin(edit self) -> Pane? {
+pub fn App.return_from_jump(edit self) -> Pane? {
   claim never panics except [out_of_time]
   claim if (old @trail).last() is some(mark) {
     if result is some(pane) {
@@ -656,7 +657,7 @@ pub fn App.return_from_origin(edit self) -> Pane? {
         and @is_at(mark)
         and identical(@trail + [mark], old @trail)
     } else {
-      @is_nearer(old self, :return_from_origin, mark.step) and identical(@trail, old @trail)
+      @is_nearer(old self, :return_from_jump, mark.step) and identical(@trail, old @trail)
     }
   } else {
     result is none
@@ -670,7 +671,7 @@ pub fn App.return_from_origin(edit self) -> Pane? {
     return none
   }
 
-  if not @go_to(bookmark.step, :return_from_origin) { return none }
+  if not @go_to(bookmark.step, :return_from_jump) { return none }
   _ = @trail.pop()
   @selected[Int(bookmark.pane)] = bookmark.row
   bookmark.pane

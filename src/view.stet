@@ -31,7 +31,7 @@ pub fn show(edit app: App) {
       :jump_to_origin(pane) => jump_to_origin(edit app, pane)
       :follow_back(pane) => follow_back(edit app, pane)
       :follow_forward(pane) => follow_forward(edit app, pane)
-      :return_from_origin => return_from_origin(edit app)
+      :return_from_jump => return_from_jump(edit app)
     }
   }
 
@@ -64,7 +64,7 @@ fn shortcuts(edit app: App) {
   if ui.is_pressed(:char('e')) { app.start_run(:to_end) }
   if ui.is_pressed(:char('b')) { app.toggle_breakpoint() }
   if ui.is_pressed(:char('c')) { app.begin_condition() }
-  if ui.is_pressed(:char('u')) { return_from_origin(edit app) }
+  if ui.is_pressed(:char('u')) { return_from_jump(edit app) }
   if ui.is_pressed(:enter) or ui.is_pressed(:char('F')) or ui.is_pressed(:char('f')) {
     app.notice = "Select a value first: Tab moves to the next pane."
   }
@@ -91,8 +91,8 @@ fn follow_forward(edit app: App, pane: Pane) {
   if app.follow_forward(pane) is some(found) { ui.focus(found.name) }
 }
 
-fn return_from_origin(edit app: App) {
-  if app.return_from_origin() is some(pane) { ui.focus(pane.name) }
+fn return_from_jump(edit app: App) {
+  if app.return_from_jump() is some(pane) { ui.focus(pane.name) }
 }
 
 fn header(app: App) {
@@ -171,7 +171,7 @@ fn status_line(app: App) {
       :step_back | :jump_to_origin(_) => "Going back"
       :follow_back(_) => "Following the value back"
       :follow_forward(_) => "Following the value forward"
-      :return_from_origin => "Returning from the jump"
+      :return_from_jump => "Returning from the jump"
     }
 
     return ui.spinner(title: "{doing}. Any key pauses.")

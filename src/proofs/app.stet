@@ -139,7 +139,7 @@ pub fn return_in_full(edit app: App) -> Pane? {
     invariant app.move is none or not app.trail.is_empty()
     decreases app.replay.steps_to(app.trail.last()?.step else 0)
 
-    pane = app.return_from_origin()
+    pane = app.return_from_jump()
     if app.move is none { return pane }
   }
 }
@@ -158,7 +158,7 @@ pub fn return_until_paused(edit app: App, slices: Size) -> Pane? {
     invariant identical(app.timeline, old app.timeline) and identical(app.trail, old app.trail)
     invariant app.selected == old app.selected and app.cursor == old app.cursor
 
-    if app.return_from_origin() is some(pane) { return pane }
+    if app.return_from_jump() is some(pane) { return pane }
   }
 
   app.pause()
