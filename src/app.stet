@@ -409,19 +409,20 @@ pub spec fn origin_step(subject: Subject, machine: Machine) -> Int {
 }
 
 // Goes back to just before the selected value was made, when its operands are still on the stack.
-// Returns false if there's nowhere to go, or it needs another slice.
-pub fn App.jump_to_origin(edit self, pane: Pane) -> Bool {
+// One of those is likely to be traced next, so it returns the stack as the pane to focus. Returns
+// none if there's nowhere to go, or it needs another slice.
+pub fn App.jump_to_origin(edit self, pane: Pane) -> Pane? {
   spec subject = (old self).selected_subject(pane)
   claim never panics except [out_of_time]
-  claim if result {
-    @move is none and @is_at_origin(subject, old @timeline.now)
+  claim if result is some(found) {
+    @move is none and @is_at_origin(subject, old @timeline.now) and found == :stack
   } else if subject is :nothing {
     identical(@timeline, old @timeline) and @move == old @move
   } else {
     @is_nearer(old self, :jump_to_origin(pane), origin_step(subject, old @timeline.now))
   }
 
-  claim if result { @has_marked(old self, pane) } else { identical(@trail, old @trail) }
+  claim if result is none { identical(@trail, old @trail) } else { @has_marked(old self, pane) }
 
   spec (code, now) = (@timeline.program.value, @timeline.now)
   proof {
@@ -433,15 +434,15 @@ pub fn App.jump_to_origin(edit self, pane: Pane) -> Bool {
     }
   }
 
-  row = @selected_row(pane) else return false
+  row = @selected_row(pane) else return none
   origin = row.origin else {
     @notice = "No instruction made that."
-    return false
+    return none
   }
 
   bookmark = @bookmark(pane)
   step = if origin is :made(execution) { execution.step } else { 0 }
-  if not @go_to(step, :jump_to_origin(pane)) { return false }
+  if not @go_to(step, :jump_to_origin(pane)) { return none }
   @trail.push(bookmark)
   match origin {
     :made(_) => @notice = "This instruction makes {wording.subject(row)}. Press u to return."
@@ -451,7 +452,7 @@ pub fn App.jump_to_origin(edit self, pane: Pane) -> Bool {
     }
   }
 
-  true
+  :stack
 }
 
 // The next step carries the value that `before` had selected in `pane` to where it was then, and is
@@ -504,7 +505,7 @@ pub fn App.follow_back(edit self, pane: Pane) -> Pane? {
 
   row = @selected_row(pane) else return none
   location = row.location else {
-    if @jump_to_origin(pane) { return :stack }
+    if @jump_to_origin(pane) is some(found) { return found }
     if row.origin is not none { @move = :follow_back(pane) }
     return none
   }
@@ -522,8 +523,8 @@ pub fn App.follow_back(edit self, pane: Pane) -> Pane? {
   if behind.is_over() {
     if behind.found is some(Placement { step, source: :carried(from) }) {
       if @jump_to_carry(pane, row, step, from) is some(found) { return found }
-    } else if @jump_to_origin(pane) {
-      return :stack
+    } else if @jump_to_origin(pane) is some(found) {
+      return found
     }
   }
 

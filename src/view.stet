@@ -28,10 +28,10 @@ pub fn show(edit app: App) {
     match move {
       :run(_) => app.continue_run()
       :step_back => app.step_back()
-      :jump_to_origin(pane) => jump_to_origin(edit app, pane)
-      :follow_back(pane) => follow_back(edit app, pane)
-      :follow_forward(pane) => follow_forward(edit app, pane)
-      :return_from_jump => return_from_jump(edit app)
+      :jump_to_origin(pane) => focus_on(app.jump_to_origin(pane))
+      :follow_back(pane) => focus_on(app.follow_back(pane))
+      :follow_forward(pane) => focus_on(app.follow_forward(pane))
+      :return_from_jump => focus_on(app.return_from_jump())
     }
   }
 
@@ -64,7 +64,7 @@ fn shortcuts(edit app: App) {
   if ui.is_pressed(:char('e')) { app.start_run(:to_end) }
   if ui.is_pressed(:char('b')) { app.toggle_breakpoint() }
   if ui.is_pressed(:char('c')) { app.begin_condition() }
-  if ui.is_pressed(:char('u')) { return_from_jump(edit app) }
+  if ui.is_pressed(:char('u')) { focus_on(app.return_from_jump()) }
   if ui.is_pressed(:enter) or ui.is_pressed(:char('F')) or ui.is_pressed(:char('f')) {
     app.notice = "Select a value first: Tab moves to the next pane."
   }
@@ -78,21 +78,9 @@ fn shortcuts(edit app: App) {
   if ui.is_pressed(:char('q')) { ui.quit() }
 }
 
-// The operands are on the stack, and one of them is likely to be traced next.
-fn jump_to_origin(edit app: App, pane: Pane) {
-  if app.jump_to_origin(pane) { ui.focus(Pane.stack.name) }
-}
-
-fn follow_back(edit app: App, pane: Pane) {
-  if app.follow_back(pane) is some(found) { ui.focus(found.name) }
-}
-
-fn follow_forward(edit app: App, pane: Pane) {
-  if app.follow_forward(pane) is some(found) { ui.focus(found.name) }
-}
-
-fn return_from_jump(edit app: App) {
-  if app.return_from_jump() is some(pane) { ui.focus(pane.name) }
+// Each jump returns the pane to focus, or none unless it has just arrived.
+fn focus_on(arrival: Pane?) {
+  if arrival is some(pane) { ui.focus(pane.name) }
 }
 
 fn header(app: App) {
@@ -125,9 +113,9 @@ fn value_pane(edit app: App, pane: Pane) {
     () => {
       ui.with_size((columns, rows) => value_list(edit app, pane, columns, rows))
 
-      if ui.is_pressed(:enter) { jump_to_origin(edit app, pane) }
-      if ui.is_pressed(:char('F')) { follow_back(edit app, pane) }
-      if ui.is_pressed(:char('f')) { follow_forward(edit app, pane) }
+      if ui.is_pressed(:enter) { focus_on(app.jump_to_origin(pane)) }
+      if ui.is_pressed(:char('F')) { focus_on(app.follow_back(pane)) }
+      if ui.is_pressed(:char('f')) { focus_on(app.follow_forward(pane)) }
       if pane is :memory and ui.is_pressed(:char('w')) { app.toggle_watch() }
     },
   )

@@ -100,13 +100,13 @@ pub fn run_back_over_call(edit app: App, slices: Size) {
 
 // However many slices it takes, Enter ends, and arrives at the origin of what was selected at
 // first.
-pub fn jump_in_full(edit app: App, pane: Pane) -> Bool {
+pub fn jump_in_full(edit app: App, pane: Pane) -> Pane? {
   spec subject = (old app).selected_subject(pane)
   proved require app.move is none
   claim terminates
-  claim app.move is none and result == (subject is not :nothing)
+  claim app.move is none and (result is none) == (subject is :nothing)
   claim identical(app.timeline.program, old app.timeline.program)
-  claim if result {
+  claim if result is not none {
     app.is_at_origin(subject, old app.timeline.now) and app.has_marked(old app, pane)
   } else {
     identical(app.timeline, old app.timeline) and identical(app.trail, old app.trail)
@@ -117,8 +117,8 @@ pub fn jump_in_full(edit app: App, pane: Pane) -> Bool {
     invariant app.selected == old app.selected and (app.move is none or subject is not :nothing)
     decreases app.replay.steps_to(origin_step(subject, old app.timeline.now))
 
-    if app.jump_to_origin(pane) { return true }
-    if app.move is none { return false }
+    found = app.jump_to_origin(pane)
+    if app.move is none { return found }
   }
 }
 
@@ -171,7 +171,7 @@ pub fn jump_and_return(edit app: App, pane: Pane, run: Run) {
   claim app.timeline.now == old app.timeline.now and identical(app.trail, old app.trail)
   claim app.selected_subject(pane) == (old app).selected_subject(pane)
 
-  if not jump_in_full(edit app, pane) { return }
+  if jump_in_full(edit app, pane) is none { return }
   run_in_full(edit app, run)
   _ = return_in_full(edit app)
 }
