@@ -94,6 +94,7 @@ pub type App {
   // Whatever else the user does after a jump, the way back is kept.
   claim every method except [
     jump_to_origin,
+    go_to_origin,
     follow_back,
     jump_to_carry,
     follow_forward,
@@ -408,22 +409,39 @@ pub spec fn origin_step(subject: Subject, machine: Machine) -> Int {
   }
 }
 
+// One slice of a jump to the origin of what `before` had selected in `pane` has run. It has arrived
+// and gives the stack as `found`, or there was nowhere to go, or `move` is still under way.
+pub spec fn App.has_neared_origin(self, before: App, pane: Pane, move: Move, found: Pane?) -> Bool {
+  (subject, later) = (before.selected_subject(pane), before.timeline.now)
+  if found is not none {
+    @move is none and @is_at_origin(subject, later) and found == :stack
+  } else if subject is :nothing {
+    identical(@timeline, before.timeline) and @move == before.move
+  } else {
+    @is_nearer(before, move, origin_step(subject, later))
+  }
+}
+
 // Goes back to just before the selected value was made, when its operands are still on the stack.
 // One of those is likely to be traced next, so it returns the stack as the pane to focus. Returns
 // none if there's nowhere to go, or it needs another slice.
 pub fn App.jump_to_origin(edit self, pane: Pane) -> Pane? {
-  spec subject = (old self).selected_subject(pane)
   claim never panics except [out_of_time]
-  claim if result is some(found) {
-    @move is none and @is_at_origin(subject, old @timeline.now) and found == :stack
-  } else if subject is :nothing {
-    identical(@timeline, old @timeline) and @move == old @move
-  } else {
-    @is_nearer(old self, :jump_to_origin(pane), origin_step(subject, old @timeline.now))
-  }
-
+  claim @has_neared_origin(old self, pane, :jump_to_origin(pane), result)
   claim if result is none { identical(@trail, old @trail) } else { @has_marked(old self, pane) }
 
+  @go_to_origin(pane, :jump_to_origin(pane))
+}
+
+// Enter does this, and so does F where no step carried the value. If it needs another slice, it
+// leaves `move` under way, so that the next slice and the status line belong to the key that was
+// pressed.
+fn App.go_to_origin(edit self, pane: Pane, move: Move) -> Pane? {
+  claim never panics except [out_of_time]
+  claim @has_neared_origin(old self, pane, move, result)
+  claim if result is none { identical(@trail, old @trail) } else { @has_marked(old self, pane) }
+
+  spec subject = @selected_subject(pane)
   spec (code, now) = (@timeline.program.value, @timeline.now)
   proof {
     match subject {
@@ -442,7 +460,7 @@ pub fn App.jump_to_origin(edit self, pane: Pane) -> Pane? {
 
   bookmark = @bookmark(pane)
   step = if origin is :made(execution) { execution.step } else { 0 }
-  if not @go_to(step, :jump_to_origin(pane)) { return none }
+  if not @go_to(step, move) { return none }
   @trail.push(bookmark)
   match origin {
     :made(_) => @notice = "This instruction makes {wording.subject(row)}. Press u to return."
@@ -504,11 +522,7 @@ pub fn App.follow_back(edit self, pane: Pane) -> Pane? {
   }
 
   row = @selected_row(pane) else return none
-  location = row.location else {
-    if @jump_to_origin(pane) is some(found) { return found }
-    if row.origin is not none { @move = :follow_back(pane) }
-    return none
-  }
+  location = row.location else return @go_to_origin(pane, :follow_back(pane))
 
   spec (code, now) = (@timeline.program.value, @timeline.now)
   proof {
@@ -520,17 +534,18 @@ pub fn App.follow_back(edit self, pane: Pane) -> Pane? {
   var behind = @lookback.take() else Lookback(@timeline, location)
   if not behind.began_at(location, @now().steps) { behind = Lookback(@timeline, location) }
   behind.advance(@budget)
-  if behind.is_over() {
-    if behind.found is some(Placement { step, source: :carried(from) }) {
-      if @jump_to_carry(pane, row, step, from) is some(found) { return found }
-    } else if @jump_to_origin(pane) is some(found) {
-      return found
-    }
+  found = if not behind.is_over() {
+    @move = :follow_back(pane)
+    none
+  } else if behind.found is some(Placement { step, source: :carried(from) }) {
+    @jump_to_carry(pane, row, step, from)
+  } else {
+    @go_to_origin(pane, :follow_back(pane))
   }
 
-  @move = :follow_back(pane)
-  @lookback = behind
-  none
+  // Even a search that's over is kept until the jump arrives, or the next slice would repeat it.
+  if found is none { @lookback = behind }
+  found
 }
 
 // Goes back to `step`, which carries the row's value away from `from`, and selects it there.
