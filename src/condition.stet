@@ -8,11 +8,16 @@ import ./program { Array, Operator, Program }
 // This bounds how deeply parsing and evaluating recurse, and how long evaluating takes.
 const max_bytes = 1000
 
+// The debugger's own words. A `$` before one says that it isn't the program's name.
+pub type Word = top | stack | height | depth | step
+
 type Expression =
   | number(Int)
   | local(slot: Size, name: Text)
   | cell(Size)
   | element(Array, index: Expression)
+  // The name is `stack` or `$stack`, whichever means the machine's stack in this function. It's for
+  // the message when there's no such index, since evaluating doesn't have the program to look in.
   | stack(name: Text, index: Expression)
   | height
   | depth
@@ -176,13 +181,18 @@ fn Parser.term(edit self) -> Expression {
 
   if @input.eat_token("(") { return @closed_by(")") }
   if @input.eat_token("$") {
-    return @own_word(@input.eat_while(name_bytes))
-      else fail Trouble { message: "`$` can only begin $top, $stack, $height, $depth or $step" }
+    return @own_word(@input.eat_while(name_bytes)) else fail misused_dollar()
   }
 
   word = @input.eat_word(name_bytes)
   if word.is_empty() { fail @expected("a number or a name") }
   if word[0].is_digit() { number(word) } else { @named(word) }
+}
+
+fn misused_dollar() -> Trouble {
+  words = Word.all.map(word => "${word.name}")
+  last = words.size - 1
+  Trouble { message: "`$` can only begin {words[..last].join(", ")} or {words[last]}" }
 }
 
 fn number(word: Str) -> Expression {
@@ -222,19 +232,18 @@ fn Parser.named(edit self, name: Str) -> Expression {
 fn Parser.own_word(edit self, word: Str) -> Expression? {
   claim if succeeds and result is some(own) { @has_read_rest(old self, own, word.size) }
 
-  match word {
-    "top" => :stack(spelling("stack", @program, @function), :number(0))
-    "stack" => :stack(spelling("stack", @program, @function), @index())
-    "height" => :height
-    "depth" => :depth
-    "step" => :step
-    else => none
+  match try Word.from_name(word) {
+    :top => :stack(Word.stack.spelling(@program, @function), :number(0))
+    :stack => :stack(Word.stack.spelling(@program, @function), @index())
+    :height => :height
+    :depth => :depth
+    :step => :step
   }
 }
 
-// The shortest way to write one of the debugger's words in this function.
-pub fn spelling(word: Str, program: Program, function: Size) -> Text {
-  if program.place(function, word) is none { "{word}" } else { "${word}" }
+// The shortest way to write the word in this function.
+pub fn Word.spelling(self, program: Program, function: Size) -> Text {
+  if program.place(function, @name) is none { "{@name}" } else { "${@name}" }
 }
 
 // Whether `not` is an operator in this function. It stands where a name could, as `and` and `or`

@@ -3,7 +3,7 @@ import extra/term_ui as ui
 import extra/tui { Color, Style }
 import ./app { App }
 import ./code_view
-import ./condition
+import ./condition { Word }
 import ./help
 import ./panes { Pane, Row }
 import ./program { Program }
@@ -235,16 +235,15 @@ fn condition_dialog(edit app: App) {
 // It offers only what means the debugger's own word or operator at this instruction.
 fn condition_help(program: Program, address: Size) -> Text {
   function = program.code[address].function
-  top = condition.spelling("top", program, function)
-  stack = condition.spelling("stack", program, function)
-  height = condition.spelling("height", program, function)
-  depth = condition.spelling("depth", program, function)
-  step = condition.spelling("step", program, function)
+  values = Word.all.map(word => {
+    "{word.spelling(program, function)}{if word is :stack { "[1]" } else { "" }}"
+  })
+
   logic = if condition.has_negation(program, function) { "and or not" } else { "and or" }
   """
-    For example: i == 3 and scores[i] > {top}
-    Values     locals, cells, {top}, {stack}[1], {height},
-               {depth}, {step}
+    For example: i == 3 and scores[i] > {Word.top.spelling(program, function)}
+    Values     locals, cells, {values[..3].join(", ")},
+               {values[3..].join(", ")}
     Operators  + - * / % == != < <= > >= {logic} ( )
     Enter sets the breakpoint, and Esc cancels.
     """
