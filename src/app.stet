@@ -1,7 +1,7 @@
 // The state of a debugging session, and what the user can do to it. That includes what the screen
 // has to remember between keys, such as the selected rows, how far the code is scrolled and the
 // reply to the last key. This module draws nothing and reads no keys, and the view keeps the focus.
-import ./condition
+import ./condition { max_parts }
 import ./machine { Machine, is_made_between, out_of_time }
 import ./meaning { can_step }
 import ./panes { Pane, Row, Subject }
@@ -9,8 +9,8 @@ import ./program { Program }
 import ./search { Lookahead, Lookback, Placement, fate_at, last_placement, reaches }
 import ./stops { Breakpoint, Stops }
 import ./timeline {
-  Budget, Replay, Timeline, follows_return, is_closed, is_stop, is_whole_call, state_after,
-  stays_open,
+  Budget, Replay, Timeline, claimed_work, follows_return, is_closed, is_stop, is_whole_call,
+  state_after, stays_open,
 }
 import ./travel { Location }
 import ./wording
@@ -107,7 +107,9 @@ pub type App {
   // However long the program has run, nothing keeps the keys waiting for more than a few slices.
   claim every method { Machine.step.calls.size <= 3 * @budget }
   // Nor does any number of conditions. Each call works out one term or operator of a condition.
-  claim every method { condition.evaluate.calls.size <= 5 * @budget + 2000 }
+  claim every method {
+    condition.evaluate.calls.size <= claimed_work(@budget) + max_parts
+  }
 
 pub fn App.new(title: Str, take program: Program, budget: Budget = slice_steps) -> App {
   proved require program.is_valid()

@@ -8,6 +8,11 @@ import ./program { Array, Operator, Program }
 // This bounds how deeply parsing and evaluating recurse, and how long evaluating takes.
 const max_bytes = 1000
 
+// The claims' limit on a condition's terms and operators. It's twice `max_bytes`, since the parser
+// makes at most two for each byte. It's written out so that raising `max_bytes` breaks a proof,
+// rather than loosening the claims unseen.
+pub const max_parts = 2000
+
 // The debugger's own words. A `$` before one says that it isn't the program's name.
 pub type Word = top | stack | height | depth | step
 
@@ -32,7 +37,7 @@ pub type Condition {
   // It's shared, since every event on the screen copies all the breakpoints.
   expression: Frozen<Expression>,
 }
-  claim parts(@expression.value) <= 2000
+  claim parts(@expression.value) <= max_parts
 
 // How many terms and operators it has. Each that's worked out counts as one unit of work.
 spec fn parts(expression: Expression) -> Int {
@@ -294,7 +299,7 @@ pub fn Condition.holds(self, machine: Machine, edit work: Size) -> Bool {
   proved require work <= 1 << 32
   proved require @is_in_range(machine.cells.size, machine.frame().locals.size)
   claim never panics except ["deep recursion"]
-  claim evaluate.calls.size == work - old work <= 2000
+  claim evaluate.calls.size == work - old work <= max_parts
   claim if succeeds { @answer(machine) == result } else { @answer(machine) is none }
 
   evaluate(@expression.value, machine, edit work) != 0

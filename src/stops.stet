@@ -1,6 +1,6 @@
 // Where a run stops. That's decided from the machine's state alone, with no regard to how it was
 // reached, which is why a run stops at the same moments in both directions.
-import ./condition { Condition, Trouble }
+import ./condition { Condition, Trouble, max_parts }
 import ./machine { Change, Machine }
 import ./program { Program }
 
@@ -43,7 +43,7 @@ pub spec fn Stops.is_breaking(self, machine: Machine) -> Bool {
 pub fn Stops.reason(self, program: Program, machine: Machine, edit work: Size) -> Reason? {
   proved require @fits(program) and machine.fits(program) and work <= 1 << 32
   claim never panics except ["deep recursion"]
-  claim condition.evaluate.calls.size == work - old work <= 2000
+  claim condition.evaluate.calls.size == work - old work <= max_parts
   claim (result is not none) == (@is_watching(program, machine) or @is_breaking(machine))
 
   // The reason that it gives is true.

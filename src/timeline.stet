@@ -1,6 +1,6 @@
 // Moves a machine through time. To go back, it restores a checkpoint and replays the steps after
 // that. Checkpoints thin out with age, so a run of n steps keeps only about log n of them.
-import ./condition
+import ./condition { max_parts }
 import ./machine { Machine, Value, is_made_between, out_of_time }
 import ./meaning { can_step }
 import ./program { Program }
@@ -100,6 +100,10 @@ pub type Budget = Int where 1 <= it <= 200_000
 
 // A slice of a run also ends once it has worked out this many parts of conditions.
 fn max_work(budget: Budget) -> Size { 5 * budget }
+
+// The claims' own figure for `max_work`, kept apart so that changing one breaks a proof. A slice
+// finishes the condition that takes it there, so it may go over by as much as `max_parts`.
+pub spec fn claimed_work(budget: Int) -> Int { 5 * budget }
 
 // Going to a step may have any number of steps to replay. That's done on a copy of the timeline,
 // which waits here between slices, so dropping it gives the move up.
@@ -232,7 +236,10 @@ pub fn Timeline.run_forward(edit self, stops: Stops, budget: Budget, depth: Size
   claim terminates
   claim never panics except [out_of_time, "deep recursion"]
   claim Machine.step.calls.size <= budget
-  claim if succeeds { condition.evaluate.calls.size <= 5 * budget + 2000 }
+  claim if succeeds {
+    condition.evaluate.calls.size <= claimed_work(budget) + max_parts
+  }
+
   claim identical(@program, old @program) and 0 <= @now.steps - old @now.steps <= budget
   claim every step in (old @now.steps + 1)..@now.steps { not is_stop(@program.value, stops, step) }
   claim (result is :stopped)
@@ -250,7 +257,7 @@ pub fn Timeline.run_forward(edit self, stops: Stops, budget: Budget, depth: Size
   // Only the conditions that it really meets make a slice shorter.
   claim if result is :unfinished {
     @now.steps == old @now.steps + budget
-      or (@now.steps > old @now.steps and condition.evaluate.calls.size >= 5 * budget)
+      or (@now.steps > old @now.steps and condition.evaluate.calls.size >= claimed_work(budget))
   }
 
   var work: Size = 0
@@ -289,7 +296,10 @@ pub fn Timeline.run_backward(
   claim terminates
   claim never panics except [out_of_time, "deep recursion"]
   claim Machine.step.calls.size <= 3 * budget
-  claim if succeeds { condition.evaluate.calls.size <= 5 * budget + 2000 }
+  claim if succeeds {
+    condition.evaluate.calls.size <= claimed_work(budget) + max_parts
+  }
+
   claim replay.is_of(@program)
   claim identical(@program, old @program) and 0 <= old @now.steps - @now.steps <= budget
   claim every step in (@now.steps + 1)..(old @now.steps) {
@@ -306,7 +316,7 @@ pub fn Timeline.run_backward(
   }
 
   // Only the conditions that it really meets make the next slice shorter.
-  claim replay.span >= span or condition.evaluate.calls.size >= 5 * budget
+  claim replay.span >= span or condition.evaluate.calls.size >= claimed_work(budget)
 
   end = @now.steps
   if end <= earliest { return :at_edge }
@@ -338,9 +348,12 @@ fn Timeline.search_before(self, end: Size, stops: Stops, budget: Budget) -> Sear
   claim terminates
   claim never panics except [out_of_time, "deep recursion"]
   claim Machine.step.calls.size <= end - @now.steps
-  claim if succeeds { condition.evaluate.calls.size <= 5 * budget + 2000 }
+  claim if succeeds {
+    condition.evaluate.calls.size <= claimed_work(budget) + max_parts
+  }
+
   claim result.reach == end
-    or (@now.steps < result.reach < end and condition.evaluate.calls.size >= 5 * budget)
+    or (@now.steps < result.reach < end and condition.evaluate.calls.size >= claimed_work(budget))
   claim @is_last_stop(result.last_stop, result.reach, stops)
 
   var ahead = copy @now, latest: Size? = none, work: Size = 0
@@ -348,7 +361,7 @@ fn Timeline.search_before(self, end: Size, stops: Stops, budget: Budget) -> Sear
     invariant @now.steps <= ahead.steps <= end and state_after(@program.value, ahead.steps) == ahead
     invariant @is_last_stop(latest, ahead.steps, stops)
     invariant Machine.step.calls.size <= ahead.steps - @now.steps
-    invariant condition.evaluate.calls.size == work <= max_work(budget) + 2000
+    invariant condition.evaluate.calls.size == work <= max_work(budget) + max_parts
     invariant ahead.steps > @now.steps or work == 0
 
     if stops.reason(@program.value, ahead, edit work) is not none { latest = ahead.steps }
