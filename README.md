@@ -1,9 +1,19 @@
 # backstep
 
-A full-screen debugger for a small stack machine, which runs backward as easily as forward. It shows
-the code, stack, call frames, memory and output together. It runs either way to a conditional
-breakpoint or a change in a watched cell, and takes you from any value to the instruction that made
-it. It also follows a value from move to move, both ways.
+backstep is a full-screen debugger for a small invented stack machine, and it runs backward as
+easily as forward. It's for a learner whose program ends with the wrong number, and who wants to
+know where that number came from.
+
+It shows the code, stack, call frames, memory and output together. It runs either way to a
+conditional breakpoint or a change in a watched cell, and takes you from any value to the
+instruction that made it. It also follows a value from move to move, both ways.
+
+What each instruction does, where a run stops and where each move arrives are proved. Reading a
+program or a condition, handling the keys and drawing the screen are only tested. The last two
+sections say just where that line falls.
+
+## Finding a bug
+Build the debugger, and open one of the examples in a terminal:
 
     stet build
     tmp/main examples/average.stack
@@ -14,8 +24,56 @@ That program should end with 82, and ends with 62. To find out why:
 2. Press `Enter`. You're now at the `div` that made it, which is about to work out 311 / 5.
 3. Press `↓` and `Enter` to follow the 311. The last score to be added was 64, with `i` at 3, so the
    loop ended one score early.
+4. Press `q` to quit.
 
-examples/factorial.stack recurses until it faults.
+The other example, examples/factorial.stack, recurses until it faults.
+
+## The machine
+The machine has a stack of numbers, a frame of locals for each call, some cells of memory and an
+output. A program for it is a text file with one instruction on each line, and starts at
+`func main`. This one prints `squared: 16`.
+
+    cell total                ; one cell, which starts at 0
+    array sides[2] = 3 4      ; cells that take an index
+
+    func main
+        push 1
+        load sides[]          ; replaces the index 1 with 4
+        call square
+        dup
+        store total
+        print "squared:"
+    end
+
+    func square n             ; a call moves its arguments from the stack to locals
+        local answer          ; a local that starts unset
+        load n
+        dup
+        mul
+        store answer
+        load answer           ; what a function leaves on the stack is its result
+    end
+
+| Instruction | Stack before → after | Notes |
+|-|-|-|
+| `push N`, `pop` | → N, and a → | |
+| `dup`, `swap`, `over` | a → a a, a b → b a, and a b → a b a | |
+| `add` `sub` `mul` `div` `mod` | a b → c | On signed 64-bit numbers. `div` rounds toward 0 |
+| `eq` `ne` `lt` `le` `gt` `ge` | a b → 1 or 0 | |
+| `load X`, `store X` | → a, and a → | X is a local or a cell |
+| `load X[]`, `store X[]` | index → a, and index a → | X is an array, whose first index is 0 |
+| `jump L` | | To the label `L:` in the same function |
+| `jz L`, `jnz L` | a → | Jumps if a is zero, or if it isn't |
+| `call F` | arguments → | The last argument is on top |
+| `ret`, `end` | | Returns. Returning from the first frame finishes the program, as `halt` does anywhere |
+| `print`, `print "text"` | a → | Prints a line with the number |
+| `say "text"` | | Prints a line of text |
+
+A fault halts the program before the instruction changes anything. These are faults: dividing by
+zero, an answer that doesn't fit, an index outside its array, loading an unset local, and taking a
+value that the running function didn't put on the stack. So is going past 1,024 values on the stack,
+256 frames or 10,000 lines of output. Memory has up to 256 cells, and a function up to 256 locals,
+counting its parameters.
 
 ## Keys
 The arrow `▶` marks the instruction that runs next. A breakpoint, a watch or a fault shows the
@@ -35,6 +93,10 @@ machine just before that instruction acts.
 | `w` | Watch the selected cell of memory, or stop watching it |
 | `?` `q` | Help, quit |
 
+## Conditions
+A breakpoint with a condition stops a run only when that is true, or has no answer. A condition may
+have up to 1,000 bytes.
+
 A condition looks like `i == 3 and scores[i] > top`. It can use numbers, the function's locals,
 cells, `top`, `stack[1]` (the value below the top), `height` (of the stack), `depth` (the number of
 frames) and `step`, with `+ - * / %`, `== != < <= > >=`, `and`, `or`, `not` and parentheses.
@@ -45,12 +107,6 @@ debugger's own, in any program, and the dialog lists a word with its `$` where t
 it. Any other use of `$` is refused. Where a cell, an array or a local of that function is named
 `not`, the word always means that, and is no longer an operator: write `x == 0` for `not x`. The
 names of functions and labels change nothing.
-
-## Long rows
-A row that's too wide for its pane wraps. One that's then taller than its pane doesn't scroll, and
-is shortened to fit: its text or name is cut and ends in `…`, and its index and its number are shown
-whole. That holds in Frames, Memory and Output, on any screen of at least 80 by 24. A row that fits
-is never cut, so a larger screen shows more of it.
 
 ## Running over a call
 With the arrow on a `call`, `n` runs until that very call has returned, or the program finishes or
@@ -81,70 +137,26 @@ last moment. If the instruction at the arrow moves the value, `f` follows it on.
 Any key pauses a long Enter, `F` or `f`, and then it hasn't happened. Selecting another value by
 mouse gives it up in the same way.
 
+## Long rows
+A row that's too wide for its pane wraps. One that's then taller than its pane doesn't scroll, and
+is shortened to fit: its text or name is cut and ends in `…`, and its index and its number are shown
+whole. That holds in Frames, Memory and Output, on any screen of at least 80 by 24. A row that fits
+is never cut, so a larger screen shows more of it.
+
 ## Time and memory
+`n` and `N` are as fast as `r` and `R`, and `F` and `f` search about as fast as the program runs.
+`F` searches the latest steps first, so it's quick when the value moved recently.
+
+A condition slows a run each time that it's worked out, but it doesn't hold up the keys. `R` can
+take a few times as long as `r` where a long condition is met in bursts.
+
 Every jump with Enter, `F` or `f` is remembered until `u` undoes it, and costs a few dozen bytes,
 however long the run and however full the machine. `u` runs the program to that moment again, so it
 can take as long as running there from the start with no stops. If you pause it, it hasn't happened.
 
-`F` and `f` search about as fast as the program runs. Measured by hand, each crossed 30,000,000
-steps in 0.6 s. `F` searches the latest steps first, so it's quick when the value moved recently.
-
-`n` and `N` are as fast as `r` and `R`. Measured by hand, they crossed a call of 60,000,000 steps in
-1.7 s and 2.9 s, where `r` and `R` took 1.6 s and 2.8 s.
-
-A condition may have 1,000 bytes. It slows a run each time that it's worked out, by some 30
-microseconds for the longest, but it doesn't hold up the keys. `R` can take a few times as long as
-`r` where a long condition is met in bursts. Measured by hand, a key pauses a run in about 30 ms
-with the longest conditions. The slowest pause, with or without them, was about 0.3 s, on the
-fullest machine in a loop of calls that each open 256 locals.
-
-Measured by hand, a small program takes 3 MB, and one with 9,000 lines of output takes 51 MB after
-ten jumps or forty. The fullest machine took about 360 MB after a minute's run, 470 MB once it
-had also made a long `u`, and 590 MB after a long `f`, `F` and `u` in turn.
-
-## The machine
-A program has one instruction on each line, and starts at `func main`.
-
-    cell total                ; one cell, which starts at 0
-    array sides[2] = 3 4      ; cells that take an index
-
-    func main
-        push 1
-        load sides[]          ; replaces the index 1 with 4
-        call square
-        dup
-        store total
-        print "squared:"
-    end
-
-    func square n             ; a call moves its arguments from the stack to locals
-        local answer          ; a local that starts unset
-        load n
-        dup
-        mul
-        store answer
-        load answer           ; what a function leaves on the stack is its result
-    end
-
-| Instruction | Stack before → after | |
-|-|-|-|
-| `push N`, `pop` | → N, and a → | |
-| `dup`, `swap`, `over` | a → a a, a b → b a, and a b → a b a | |
-| `add` `sub` `mul` `div` `mod` | a b → c | On signed 64-bit numbers. `div` rounds toward 0 |
-| `eq` `ne` `lt` `le` `gt` `ge` | a b → 1 or 0 | |
-| `load X`, `store X` | → a, and a → | X is a local or a cell |
-| `load X[]`, `store X[]` | index → a, and index a → | X is an array, whose first index is 0 |
-| `jump L` | | To the label `L:` in the same function |
-| `jz L`, `jnz L` | a → | Jumps if a is zero, or if it isn't |
-| `call F` | arguments → | The last argument is on top |
-| `ret`, `end` | | Returns. Returning from the first frame finishes the program, as `halt` does anywhere |
-| `print`, `print "text"` | a → | Prints a line with the number |
-| `say "text"` | | Prints a line of text |
-
-These are faults: dividing by zero, an answer that doesn't fit, an index outside its array, loading
-an unset local, and taking a value that the running function didn't put on the stack. So is going
-past 1,024 values on the stack, 256 frames or 10,000 lines of output. Memory has up to 256 cells,
-and a function up to 256 locals, counting its parameters.
+As a rough guide, a run takes tens of millions of steps a second, and the slowest pause that was
+measured took 0.3 s. A small program needs 3 MB of memory, and the fullest machine took
+about 600 MB after some long moves.
 
 ## What's proved
 These hold for every program that the assembler accepts. The next section says where they stop.
@@ -191,16 +203,18 @@ These hold for every program that the assembler accepts. The next section says w
   that memory doesn't run out.
 
 ## What's only tested
-The proofs end at the methods in src/app.stet, and leave these out.
+The proofs end at the methods in src/app.stet, and leave out what follows. To check both the proofs
+and the tests, run `stet prove --thorough` and then `stet test --thorough --scripts`.
 
-- **Reading a program or a condition.** That the file is read and every correct program is accepted.
-  That each instruction, declaration and condition means what its text says, including whose name a
-  word in a condition is, and that line numbers are right.
-- **Keys and the mouse.** Which key does what, and that a long move goes on until a key pauses it.
-  Which pane has the focus, and noticing what the mouse selects, which gives up a long jump. That a
-  breakpoint or a watch goes on the line or cell that you selected.
-- **The screen.** All that's drawn or put into words, including the name beside each number, and
-  where a row is broken or cut.
+- **Reading a program or a condition.** Tests check that the file is read and that correct programs
+  are accepted. They check that each instruction, declaration and condition means what its text
+  says, including whose name a word in a condition is, and that line numbers are right.
+- **Keys and the mouse.** Tests check which key does what, and that a long move goes on until a key
+  pauses it. They check which pane has the focus, and that the debugger notices what the mouse
+  selects, which gives up a long jump. They also check that a breakpoint or a watch goes on the line
+  or cell that you selected.
+- **The screen.** All that's drawn or put into words is only tested, including the name beside each
+  number, and where a row is broken or cut.
 - **Other crashes.** Drawing, reading a condition, and setting a breakpoint or a watch aren't proved
-  to be free of them. Their indexes are checked at run time.
+  to be free of crashes. Their indexes are checked at run time.
 - **Bytes and seconds.** The proofs count values and steps, not memory or time.
